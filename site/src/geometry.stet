@@ -1,0 +1,76 @@
+// Places in the kiln, seen from above. They are whole numbers, so that whether a path touches a pot
+// has an exact answer. The middle of the floor is (0, 0), and y grows toward the player.
+
+pub const kiln_radius = 5000
+
+pub type Coordinate = Int where -kiln_radius <= it <= kiln_radius
+pub type Radius = Int where 1 <= it <= kiln_radius
+
+pub data Point { x: Coordinate, y: Coordinate }
+
+// The ground that a pot covers, at its widest.
+pub data Disc { center: Point, radius: Radius }
+
+pub fn Point.squared_distance(self, other: Point) -> Int {
+  (@x - other.x) * (@x - other.x) + (@y - other.y) * (@y - other.y)
+}
+
+pub fn Disc.covers(self, point: Point) -> Bool {
+  point.squared_distance(@center) <= @radius * @radius
+}
+
+// Whether the straight path between two points touches the disc anywhere.
+pub fn Disc.blocks(self, from: Point, to: Point) -> Bool {
+  if @covers(from) or @covers(to) { return true }
+
+  (path_x, path_y) = (to.x - from.x, to.y - from.y)
+  (center_x, center_y) = (@center.x - from.x, @center.y - from.y)
+  squared_length = path_x * path_x + path_y * path_y
+  along = center_x * path_x + center_y * path_y
+  across = center_x * path_y - center_y * path_x
+  0 < along < squared_length and across * across <= @radius * @radius * squared_length
+}
+
+// Whether the disc covers the point that is `part / whole` of the way along a path. Everything is
+// multiplied by `whole`, so that nothing is rounded.
+spec fn covers_partway(disc: Disc, from: Point, to: Point, part: Int, whole: Int) -> Bool {
+  x = (to.x - from.x) * part - (disc.center.x - from.x) * whole
+  y = (to.y - from.y) * part - (disc.center.y - from.y) * whole
+  x * x + y * y <= disc.radius * disc.radius * whole * whole
+}
+
+// A path that isn't blocked has no point in the disc, however finely it's divided.
+pub proof fn open_path_stays_outside(disc: Disc, from: Point, to: Point, part: Int, whole: Int) {
+  require 0 <= part <= whole and whole > 0
+  require not disc.blocks(from, to)
+  claim not covers_partway(disc, from, to, part, whole)
+
+  (path_x, path_y) = (to.x - from.x, to.y - from.y)
+  (center_x, center_y) = (disc.center.x - from.x, disc.center.y - from.y)
+  length = path_x * path_x + path_y * path_y
+  along = center_x * path_x + center_y * path_y
+  across = center_x * path_y - center_y * path_x
+  room = center_x * center_x + center_y * center_y - disc.radius * disc.radius
+  prove length * room - along * along == across * across - disc.radius * disc.radius * length
+  parabola_stays_positive(length, along, room, part, whole)
+}
+
+// The room between a disc and a point that moves along a path is the parabola a·t² − 2b·t + c. If
+// that's positive at both ends, and at its lowest point between them, it's positive all the way.
+proof fn parabola_stays_positive(a: Int, b: Int, c: Int, part: Int, whole: Int) {
+  require 0 <= part <= whole and whole > 0
+  require a >= 0 and c > 0 and a - 2 * b + c > 0
+  require if 0 < b < a { a * c - b * b > 0 }
+  claim a * part * part - 2 * b * part * whole + c * whole * whole > 0
+
+  value = a * part * part - 2 * b * part * whole + c * whole * whole
+  if b >= a {
+    slack = 2 * b * whole - a * (whole + part)
+    prove slack >= 0
+    prove value == (a - 2 * b + c) * whole * whole + (whole - part) * slack
+  } else if b > 0 {
+    offset = a * part - b * whole
+    prove a * value == offset * offset + (a * c - b * b) * whole * whole
+    prove a * value > 0
+  }
+}
