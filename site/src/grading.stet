@@ -1,0 +1,84 @@
+// What was ordered for a pot, and how well its coat meets that.
+import ./coat { Coat, Finish, Grains, Strip, finish_of, strip_count }
+
+// An order asks for gloss on one third of a pot, starting at `first_strip`, and for bare clay on
+// the third that's opposite.
+pub data Order { first_strip: Strip }
+
+pub type Wish = gloss | bare | either
+
+pub fn Order.wish_for(self, strip: Strip) -> Wish {
+  match (strip - @first_strip).floor_mod(strip_count) {
+    0..=9 => :gloss
+    15..=24 => :bare
+    else => :either
+  }
+}
+
+table points_for(wish: Wish, finish: Finish) -> Int {
+  :gloss  | :gloss => 10
+  :gloss  | :thin  => 5
+  :gloss  | :drips => 2
+  :bare   | :thin  => -2
+  :bare   | :gloss => -6
+  :bare   | :drips => -10
+  :either | :drips => -5
+  _       | _      => 0
+}
+
+fn strip_points(order: Order, glaze: Coat, strip: Strip) -> Int {
+  points_for(order.wish_for(strip), finish_of(glaze[strip]))
+}
+
+spec fn points_up_to(order: Order, glaze: Coat, count: Int) -> Int {
+  if count <= 0 or count > strip_count { return 0 }
+  points_up_to(order, glaze, count - 1) + strip_points(order, glaze, count - 1)
+}
+
+spec fn is_as_ordered(order: Order, glaze: Coat, strip: Strip) -> Bool {
+  finish = finish_of(glaze[strip])
+  match order.wish_for(strip) {
+    :gloss => finish == :gloss
+    :bare => finish == :bare
+    :either => finish != :drips
+  }
+}
+
+pub type Score = Int where 0 <= it <= 100
+
+pub fn score(order: Order, glaze: Coat) -> Score {
+  // Every strip counts, whichever way it faces.
+  claim result == max(0, points_up_to(order, glaze, strip_count))
+
+  // No flaw can hide at the back, and a pot that has none gets full marks.
+  claim (result == 100) == (every strip in 0..strip_count { is_as_ordered(order, glaze, strip) })
+
+  // Doing nothing earns nothing.
+  claim if glaze.all(grains => grains == 0) { result == 0 }
+
+  var points = 0
+  for strip in 0..strip_count { points += strip_points(order, glaze, strip) }
+
+  max(0, points)
+}
+
+pub table Grade | label: Str {
+  prize         | "Prize pot"
+  first         | "First"
+  second        | "Second"
+  waster        | "Waster"
+}
+
+pub table grade_of(points: Score) -> Grade {
+  90..=100 => :prize
+  70..=89  => :first
+  40..=69  => :second
+  else     => :waster
+}
+
+// A firing's score is the mean of its pots', rounded down, so that 100 means every pot is perfect.
+pub fn mean(scores: [Score]) -> Score {
+  require scores.size > 0
+
+  scores.sum() / scores.size
+}

@@ -1,0 +1,49 @@
+const glossy = 30_000
+const runny = 90_000
+
+// Gloss is wanted on strips 2 to 11, which face the player, and bare clay on 17 to 26.
+const front = Order { first_strip: 2 }
+
+fn glazed(from: Int, count: Int, grains: Grains) -> Coat {
+  var glaze = coat.bare_coat()
+  for strip in from..from + count { glaze[strip % strip_count] = grains }
+
+  glaze
+}
+
+test "a pot that's glazed as ordered gets 100, whichever way it faces" (first_strip: Strip) {
+  expect score(Order { first_strip }, glazed(first_strip, 10, glossy)) == 100
+}
+
+test "thin glaze earns half, and drips a fifth" {
+  expect score(front, glazed(2, 10, 5_000)) == 50
+  expect score(front, glazed(2, 10, runny)) == 20
+}
+
+test "glaze on the far side costs points, though the near side is perfect" {
+  var glaze = glazed(2, 10, glossy)
+  glaze[17] = 5_000
+  expect score(front, glaze) == 98
+  glaze[22] = glossy
+  expect score(front, glaze) == 92
+  glaze[26] = runny
+  expect score(front, glaze) == 82
+}
+
+test "the flanks may be glossy, but mustn't drip" {
+  var glaze = glazed(27, 20, glossy)
+  expect score(front, glaze) == 100
+  glaze[16] = runny
+  expect score(front, glaze) == 95
+}
+
+test "a pot that's glazed on the wrong side gets 0, and no less" {
+  expect score(front, glazed(17, 10, glossy)) == 0
+}
+
+test "grades change at 40, 70 and 90" {
+  scores: List<Score> = [39, 40, 69, 70, 89, 90]
+  expect scores.map(grade_of) == [:waster, :second, :second, :first, :first, :prize]
+}
+
+expect mean([100, 100, 99]) == 99
