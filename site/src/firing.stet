@@ -1,0 +1,87 @@
+// One firing of a kiln. Only the functions here can change one, and they keep the game's rules.
+import ./coat { Coat, Grains }
+import ./geometry { Disc }
+import ./vapor { Wisp, grains_per_scoop, total_glaze, wisps_per_scoop }
+
+pub type Firing {
+  pub readonly pots: List<Disc>,
+  pub readonly coats: List<Coat>,
+  pub readonly scoops: Size,
+  // The tick at which each scoop was thrown.
+  pub readonly throws: List<Int> = [],
+  // A wisp keeps its place here after it has gone, with no load.
+  pub readonly wisps: List<Wisp> = [],
+  pub readonly vented: Grains = 0,
+  pub readonly tick: Int = 0,
+}
+  claim @coats.size == @pots.size
+  claim @throws.size <= @scoops
+  // Every grain that was thrown is in the air, on a pot or out of the kiln.
+  claim @throws.size * grains_per_scoop == total_load(@wisps) + total_glaze(@coats) + @vented
+
+spec fn total_load(wisps: [Wisp]) -> Int { wisps.sum(wisp => wisp.load) }
+
+pub fn Firing.new(take pots: List<Disc>, scoops: Size) -> Firing {
+  claim result.scoops_left() == scoops and result.glaze() == 0
+
+  Firing { coats: List.filled(pots.size, coat.bare_coat()), pots, scoops }
+}
+
+pub fn Firing.scoops_left(self) -> Int { @scoops - @throws.size }
+
+pub fn Firing.released(self) -> Int { @throws.size * grains_per_scoop }
+
+pub fn Firing.airborne(self) -> Int {
+  claim result == total_load(@wisps)
+
+  @wisps.sum(wisp => wisp.load)
+}
+
+pub fn Firing.glaze(self) -> Int {
+  claim result == total_glaze(@coats)
+
+  // The glaze laid down never exceeds the vapor released.
+  claim result <= @throws.size * grains_per_scoop
+
+  @coats.sum(glaze => glaze.sum())
+}
+
+// Returns false if the salt has run out.
+pub fn Firing.throw_scoop(edit self) -> Bool {
+  claim result == (old @scoops_left() > 0)
+  claim if result { @scoops_left() == old @scoops_left() - 1 } else { identical(self, old self) }
+  claim if result {
+    total_load(@wisps) == total_load(old @wisps) + grains_per_scoop
+  }
+
+  claim @coats == old @coats and @pots == old @pots
+
+  if @scoops_left() == 0 { return false }
+  @wisps.append(List.filled_by(wisps_per_scoop, number => Wisp(number)))
+  @throws.push(@tick)
+  true
+}
+
+pub fn Firing.advance(edit self) {
+  // Vapor never passes through a pot. A wisp either stays put, or takes a path that touches none.
+  claim @pots == old @pots and @wisps.size == old @wisps.size
+  claim every i in 0..@wisps.size { is_fair_move(@pots, (old @wisps)[i], @wisps[i]) }
+
+  // Waiting costs no salt.
+  claim @scoops_left() == old @scoops_left()
+
+  for i in 0..@wisps.size {
+    invariant @wisps.size == old @wisps.size and @coats.size == @pots.size
+    invariant @throws.size * grains_per_scoop == total_load(@wisps) + total_glaze(@coats) + @vented
+    invariant every j in 0..i { is_fair_move(@pots, (old @wisps)[j], @wisps[j]) }
+    invariant every j in i..@wisps.size { @wisps[j] == (old @wisps)[j] }
+
+    if @wisps[i].is_airborne() { @vented += @wisps[i].drift(@tick, @pots, edit @coats) }
+  }
+
+  @tick += 1
+}
+
+spec fn is_fair_move(pots: [Disc], before: Wisp, after: Wisp) -> Bool {
+  after.at == before.at or pots.all(pot => not pot.blocks(before.at, after.at))
+}

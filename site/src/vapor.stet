@@ -1,0 +1,61 @@
+// A cloud of vapor is many wisps. Each one drifts by itself, and coats the pots that it brushes.
+import ./coat { Coat, Grains, Strip }
+import ./draft
+import ./geometry { Disc, Point }
+import ./vector
+
+pub const wisps_per_scoop = 240
+pub const grains_per_wisp = 3_000
+pub const grains_per_scoop = wisps_per_scoop * grains_per_wisp
+
+// A wisp coats clay that's this near to its middle.
+pub const reach = 350
+
+// A wisp that hasn't found the flue after this many ticks leaks out through the roof.
+pub const lifetime = 400
+
+pub data Wisp { number: Int, at: Point, load: Grains = grains_per_wisp, age: Int = 0 }
+
+pub fn Wisp.new(number: Int) -> Wisp { Wisp { number, at: draft.source(number) } }
+
+pub fn Wisp.is_airborne(self) -> Bool { @load > 0 }
+
+pub spec fn total_glaze(coats: [Coat]) -> Int { coats.sum(glaze => glaze.sum()) }
+
+// Moves the wisp for one tick. Returns the grains that left the kiln.
+pub fn Wisp.drift(edit self, tick: Int, pots: [Disc], edit coats: List<Coat>) -> Grains {
+  require coats.size == pots.size
+  claim coats.size == pots.size
+  claim @at == old @at or pots.all(pot => not pot.blocks(old @at, @at))
+  claim @load + total_glaze(coats) + result == old @load + total_glaze(old coats)
+  claim @load <= old @load
+
+  from = @at
+  to = draft.carry(from, @number, tick, pots)
+  if pots.all(pot => not pot.blocks(from, to)) { @at = to }
+  @age += 1
+
+  if pots.find_where(pot => is_in_reach(pot, @at)) is some(index) {
+    pot = pots[index]
+    strip = coat.strip_facing(@at.x - pot.center.x, @at.y - pot.center.y)
+    grains = @load * thousandths_that_stick(pot, from, @at) / 1000
+    coats[index][strip] += grains
+    @load -= grains
+  }
+
+  if draft.flue.covers(@at) or @age >= lifetime { replace(edit @load, 0) } else { 0 }
+}
+
+pub fn is_in_reach(pot: Disc, at: Point) -> Bool {
+  at.squared_distance(pot.center) < (pot.radius + reach) * (pot.radius + reach)
+}
+
+// Vapor sticks best when it's close and blows straight at the clay, and hardly at all in the lee.
+fn thousandths_that_stick(pot: Disc, from: Point, at: Point) -> Int {
+  claim 0 <= result <= 1000
+
+  inward = vector.between(at, pot.center)
+  nearness = 1.0 - (inward.length() - F64(pot.radius)) / reach
+  exposure = max(0.02, 0.45 + vector.between(from, at).unit().dot(inward.unit()))
+  (160.0 * nearness * exposure).to_int_clamped(0, 1000)
+}
