@@ -1,0 +1,44 @@
+// A kiln is one puzzle. Its number decides its pots, their orders and how much salt there is.
+import random
+
+import ./firing { Firing }
+import ./grading { Score }
+import ./potter { Plan }
+import ./setting { Pot, PotCount }
+
+pub type KilnNumber = Int where 1 <= it <= 999_999
+
+pub data Kiln { number: KilnNumber, pots: List<Pot>, plan: Plan }
+
+table size_of(number: KilnNumber) -> (PotCount, Int) {
+  1     => (3, 3)
+  2     => (4, 4)
+  3..=4 => (5, 4)
+  5..=6 => (6, 5)
+  else  => (7, 6)
+}
+
+// Sets the pots again and again, until the potter can make every one a First or better.
+pub fn Kiln.new(number: KilnNumber) -> Kiln {
+  (pot_count, scoops) = size_of(number)
+  var rng = random.new(number)
+  loop {
+    pots = setting.arrange(edit rng, pot_count)
+    plan = potter.plan(pots.map(pot => pot.disc), scoops)
+    if plan.scores.all(points => grading.grade_of(points) is :prize | :first) {
+      return Kiln { number, pots, plan }
+    }
+  }
+}
+
+pub fn Kiln.light(self) -> Firing { Firing(@pots.map(pot => pot.disc), @plan.throws.size) }
+
+pub fn Kiln.scores(self, fired: Firing) -> List<Score> {
+  require @plan.orders.size == fired.coats.size
+  claim result.size == fired.pots.size
+  claim every i in 0..result.size { result[i] == grading.score(@plan.orders[i], fired.coats[i]) }
+
+  List.filled_by(fired.coats.size, i => grading.score(@plan.orders[i], fired.coats[i]))
+}
+
+pub fn Kiln.potters_score(self) -> Score { grading.mean(@plan.scores) }

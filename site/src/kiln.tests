@@ -1,0 +1,47 @@
+import ./draft
+import ./vapor
+import ./vector
+
+fn fired_with(kiln: Kiln, throws: [Int]) -> Firing {
+  var fired = kiln.light()
+  for tick in 0..draft.swing_ticks + vapor.lifetime {
+    for _ in 0..throws.count(at => at == tick) { expect fired.throw_scoop() }
+    fired.advance()
+  }
+
+  fired
+}
+
+test "the potter's throws really earn the potter's scores" {
+  kiln = Kiln(each(1, 2, 3, 5, 7, 999_999))
+  fired = fired_with(kiln, kiln.plan.throws)
+  expect fired.scoops_left() == 0 and fired.airborne() == 0
+  expect kiln.scores(fired) == kiln.plan.scores
+  expect kiln.plan.scores.all(points => points >= 70)
+}
+
+test "throwing all the salt at once does badly" {
+  kiln = Kiln(each(1, 2, 7))
+  fired = fired_with(kiln, kiln.plan.throws.map(_ => kiln.plan.throws[0]))
+  expect grading.mean(kiln.scores(fired)) < 60
+}
+
+test "no wisp is ever inside a pot, and a strip gains glaze only from a wisp beside it" {
+  var fired = Kiln(7).light()
+  for tick in 0..1000 {
+    if tick % 140 == 0 { _ = fired.throw_scoop() }
+    before = copy fired.coats
+    fired.advance()
+    for i, pot in fired.pots {
+      expect not fired.wisps.any(wisp => pot.covers(wisp.at))
+      for strip, grains in fired.coats[i] {
+        if grains == before[i][strip] { continue }
+        facing = vector.toward((F64(strip) * 12.0 + 6.0).to_radians())
+        expect fired.wisps.any(wisp => {
+          outward = vector.between(pot.center, wisp.at)
+          outward.length() < F64(pot.radius + 350) and outward.unit().dot(facing) > 0.99
+        })
+      }
+    }
+  }
+}

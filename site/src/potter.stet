@@ -1,0 +1,85 @@
+// The potter rehearses each kiln, and orders only the sides that some choice of throws can glaze.
+import ./coat { Coat, strip_count }
+import ./draft
+import ./geometry { Disc }
+import ./grading { Order, Score }
+import ./vapor { Wisp }
+
+// The potter thinks of throwing only at multiples of this tick.
+const ticks_between_choices = 30
+
+// A rehearsal follows this many wisps of each scoop, which is quicker and nearly as good.
+const rehearsal_wisps = 24
+
+// `throws` are ticks within one swing of the damper. There's an order and a score for each pot.
+pub data Plan { throws: List<Int>, orders: List<Order>, scores: List<Score> }
+
+// The coats that one scoop would leave, if it were shared among `wisp_count` wisps.
+pub fn rehearse(pots: [Disc], thrown_at: Int, wisp_count: Int) -> List<Coat> {
+  var coats = List.filled(pots.size, coat.bare_coat())
+  for number in 0..wisp_count {
+    var wisp = Wisp { ..Wisp(number), load: vapor.grains_per_scoop / wisp_count }
+    while wisp.is_airborne() { _ = wisp.drift(thrown_at + wisp.age, pots, edit coats) }
+  }
+
+  coats
+}
+
+pub fn plan(pots: [Disc], scoops: Int) -> Plan {
+  choices = List.filled_by(
+    draft.swing_ticks / ticks_between_choices,
+    i => rehearse(pots, i * ticks_between_choices, rehearsal_wisps),
+  )
+  throws = best_picks(choices, scoops).sorted().map(pick => pick * ticks_between_choices)
+  coats = layered(throws.map(tick => rehearse(pots, tick, vapor.wisps_per_scoop)))
+  orders = coats.map(order_for)
+  Plan {
+    throws,
+    scores: List.filled_by(pots.size, i => grading.score(orders[i], coats[i])),
+    orders,
+  }
+}
+
+// Starts with evenly spaced throws, and moves one at a time to wherever it does most good.
+fn best_picks(choices: [List<Coat>], scoops: Int) -> List<Int> {
+  var picks = List.filled_by(scoops, i => i * choices.size / scoops)
+  for _ in 0..2 * scoops {
+    _ = picks.remove(0)
+    others = layered(picks.map(pick => choices[pick]))
+    merits = choices.map(choice => merit(layered([copy others, choice])))
+    unused = List.filled_by(choices.size, i => i).filter(i => not picks.has(i))
+    picks.push(unused.max_by(i => merits[i]) else panic("there are more choices than scoops"))
+  }
+
+  picks
+}
+
+// Squaring what each pot lacks keeps the potter from giving one up for the sake of the rest.
+fn merit(coats: [Coat]) -> Int {
+  -coats.sum(glaze => (100 - grading.score(order_for(glaze), glaze)).pow(2))
+}
+
+// Wisps don't affect one another, so the coats of several scoops simply add up.
+fn layered(scoops: [List<Coat>]) -> List<Coat> {
+  var total = List.filled(scoops[0].size, coat.bare_coat())
+  for coats in scoops {
+    for pot, glaze in coats {
+      for strip, grains in glaze { total[pot][strip] += grains }
+    }
+  }
+
+  total
+}
+
+// The order whose glossy third is centered on the glaze.
+fn order_for(glaze: Coat) -> Order {
+  var x = 0.0, y = 0.0
+  for strip, grains in glaze {
+    weight = F64(min(grains, 2 * coat.gloss_from))
+    x += weight * coat.strip_angle(strip).cos()
+    y += weight * coat.strip_angle(strip).sin()
+  }
+
+  middle = coat.strip_facing(x.to_int_clamped(), y.to_int_clamped())
+  Order { first_strip: (middle - 4).floor_mod(strip_count) }
+}
