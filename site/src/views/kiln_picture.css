@@ -1,0 +1,11 @@
+.kiln {
+  display: grid;
+  width: min(100%, max(20rem, (100dvh - 5.5rem) * 10 / 9));
+  margin-inline: auto;
+}
+
+canvas {
+  grid-area: 1 / 1;
+  width: 100%;
+  aspect-ratio: 10 / 9;
+}
