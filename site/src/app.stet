@@ -1,8 +1,37 @@
-import ./views/kiln_picture { KilnPicture }
+import widgets/shortcuts
+
+import ./play
+import ./views/firing_screen { FiringScreen }
+
+type Command = throw_salt | start_over
+
+const commands: List<shortcuts.Command<Command>> = [
+  shortcuts.Command { id: :throw_salt, label: "Throw salt", keys: "space" },
+  shortcuts.Command { id: :start_over, label: "Start over", keys: "r" },
+]
+
+var listener = shortcuts.Listener()
+
+fn press_key(event: KeyEvent) {
+  // A key that's held down is still one press, though a browser would click a button at each
+  // repeat.
+  if event.repeat {
+    if event.key is " " | "Enter" { event.prevent_default() }
+    return
+  }
+
+  // Space belongs to the control that has the focus, if there is one.
+  if event.key == " " and not event.target_is_self { return }
+  command = @listener.press(event, commands) else return
+  match command {
+    :throw_salt => play.throw_salt()
+    :start_over => play.start_over()
+  }
+}
 
 view Page() {
-  <div class="game dark">
+  <div class="game dark" on.keydown={press_key(event)}>
     <header><h1>"Salt in the Kiln"</h1></header>
-    <main><KilnPicture/></main>
+    <FiringScreen/>
   </div>
 }

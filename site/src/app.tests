@@ -1,6 +1,54 @@
-import test_tabs { css, open_tab }
+import test_tabs { BrowserTab, css, open_tab, wait }
 
-test "the kiln's floor is painted" with test_tabs {
+with test_tabs
+
+fn scoops_left(tab: BrowserTab) -> Text { tab.texts(css("#scoops"))[0] }
+
+test "the kiln's floor is painted" {
   floor = open_tab("/").color_at(css("canvas:first-child"), 400.0, 500.0)
   expect floor.a == 255 and floor.r > floor.b
+}
+
+test "the button, the kiln and the space bar each throw one scoop, until there are none" {
+  tab = open_tab("/")
+  expect scoops_left(tab) == "3 scoops left"
+  tab.click("Throw salt")
+  expect scoops_left(tab) == "2 scoops left" and tab.count(css(".scoops .full")) == 2
+  tab.click(css("#kiln"))
+  expect scoops_left(tab) == "1 scoop left"
+  tab.press("space")
+  expect scoops_left(tab) == "0 scoops left" and tab.is_disabled("Throw salt")
+  tab.click(css("#kiln"))
+  expect scoops_left(tab) == "0 scoops left"
+  tab.press("r")
+  expect scoops_left(tab) == "3 scoops left"
+}
+
+test "a key that's held on the button throws one scoop" {
+  key = each("space", "enter")
+  tab = open_tab("/")
+  expect tab.is_focused("Throw salt")
+  tab.key_down(key)
+  tab.key_repeat(key)
+  tab.key_repeat(key)
+  tab.key_up(key)
+  expect scoops_left(tab) == "2 scoops left"
+}
+
+test "a tap throws one scoop, and so does holding space when nothing has the focus" {
+  tab = open_tab("/")
+  tab.tap(css("#kiln"))
+  expect scoops_left(tab) == "2 scoops left"
+  tab.key_down("space")
+  tab.key_repeat("space")
+  tab.key_up("space")
+  expect scoops_left(tab) == "1 scoop left"
+}
+
+test "an interrupted touch and a right click throw nothing" {
+  tab = open_tab("/")
+  tab.finger_down(css("#kiln"), 300.0, 300.0)
+  tab.cancel_touch()
+  tab.right_click(css("#kiln"))
+  expect scoops_left(tab) == "3 scoops left"
 }

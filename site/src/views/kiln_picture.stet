@@ -2,13 +2,26 @@ import browser
 
 import ../paint/chamber
 import ../paint/scene { Scene }
-import ../rules/kiln { Kiln }
+import ../play
 
-fn paint_pots(canvas: HTMLCanvasElement) {
+// More pixels than this would cost a large screen its frame rate.
+const widest_canvas = 1600
+
+fn animate(canvas: HTMLCanvasElement) {
   pen = canvas.get_context("2d") else return
-  first = Kiln(1)
-  var scene = Scene(first)
-  scene.paint(pen, first.light())
+  var scene = Scene(play.current)
+  loop {
+    fit_to_screen(canvas)
+    scene.paint(pen, play.firing)
+    _ = await Window.next_frame()
+  }
+}
+
+fn fit_to_screen(canvas: HTMLCanvasElement) {
+  width = (F64(canvas.client_width) * window.device_pixel_ratio).to_int_clamped(10, widest_canvas)
+  if canvas.width == width { return }
+  canvas.width = width
+  canvas.height = width * 9 / 10
 }
 
 pub view KilnPicture() {
@@ -21,11 +34,10 @@ pub view KilnPicture() {
     ></canvas>
     <canvas
       id="kiln"
-      width="1000"
-      height="900"
       role="img"
       aria-label="The kiln"
-      on.mount={paint_pots(element)}
+      on.click={play.throw_salt()}
+      on.mount={await animate(element)}
     ></canvas>
   </div>
 }

@@ -1,0 +1,45 @@
+// The vapor. Each wisp is a soft puff that fades as it gives up its load.
+import browser
+
+import ../rules/draft
+import ../rules/vapor { Wisp }
+import ../rules/vector
+import ./stage { Pen }
+
+const puff_size = 64
+
+pub fn make_puff() -> OffscreenCanvas {
+  puff = OffscreenCanvas(puff_size, puff_size)
+  pen = puff.get_context("2d") else panic("a new canvas has a 2D context")
+  middle = puff_size / 2
+  fade = pen.create_radial_gradient(middle, middle, 0, middle, middle, middle)
+  fade.add_color_stop(0, "rgb(240 248 255)")
+  fade.add_color_stop(0.4, "rgb(225 238 255 / 0.45)")
+  fade.add_color_stop(1, "rgb(215 230 255 / 0)")
+  pen.fill_style = fade
+  pen.fill_rect(0, 0, puff_size, puff_size)
+  puff
+}
+
+pub fn paint(pen: Pen, puff: OffscreenCanvas, wisps: [Wisp]) {
+  pen.fill_style = "white"
+  for wisp in wisps {
+    if wisp.is_airborne() { paint_wisp(pen, puff, wisp) }
+  }
+
+  pen.global_alpha = 1
+}
+
+fn paint_wisp(pen: Pen, puff: OffscreenCanvas, wisp: Wisp) {
+  // It shrinks and sinks as the flue draws it in.
+  freedom = min(1.0, vector.between(wisp.at, draft.flue.center).length() / 1100.0)
+  at = stage.raised(stage.on_floor(wisp.at), stage.lift * freedom * freedom)
+  size = freedom * min(30.0 + F64(wisp.age), 46.0 + 9.0 * F64(wisp.number % 5))
+  fullness = F64(wisp.load) / vapor.grains_per_wisp
+  pen.global_alpha = 0.17 * fullness.pow(0.7)
+  pen.draw_image(puff, at.x - size / 2.0, at.y - size / 2.0, size, size)
+  if wisp.number % 3 == 0 {
+    pen.global_alpha = fullness * (0.5 + 0.5 * (F64(wisp.age + 7 * wisp.number) / 4.0).sin())
+    pen.fill_rect(at.x - 1.0, at.y - 1.0, 2, 2)
+  }
+}

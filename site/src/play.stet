@@ -1,0 +1,31 @@
+// The game that's being played.
+import ./rules/draft
+import ./rules/kiln { Kiln }
+
+const tick_ms = 1000.0 / draft.ticks_per_second
+
+// A hidden tab gets no frames, and the kiln waits for it.
+const longest_frame_ms = 250.0
+
+pub var current = Kiln(1)
+pub var firing = @current.light()
+
+pub fn throw_salt() { _ = @firing.throw_scoop() }
+
+pub fn start_over() { @firing = @current.light() }
+
+task burn {
+  var last_frame = await Window.next_frame()
+
+  // Starting half a tick ahead keeps a frame that's slightly early or late from changing the count.
+  var unspent_ms = tick_ms / 2.0
+  loop {
+    now = await Window.next_frame()
+    unspent_ms += min(now - last_frame, longest_frame_ms)
+    last_frame = now
+    while unspent_ms >= tick_ms {
+      @firing.advance()
+      unspent_ms -= tick_ms
+    }
+  }
+}

@@ -1,0 +1,65 @@
+main {
+  display: grid;
+  grid-template-columns: minmax(0, 1fr) 19.5rem;
+  align-items: center;
+  gap: 0.5rem 2rem;
+}
+
+aside {
+  display: grid;
+  gap: 1.4rem;
+}
+
+.lead {
+  color: #e9d5bd;
+  font: 1.15rem / 1.35 var(--font-heading);
+}
+
+.salt {
+  display: grid;
+  gap: 0.6rem;
+}
+
+.scoops {
+  display: flex;
+  align-items: end;
+  gap: 0.3rem;
+}
+
+.scoops svg { width: 1.9rem; }
+.scoops span { margin-inline-start: auto; }
+.bowl { fill: #42291d; }
+.full .bowl { fill: #a8683a; }
+
+.heap {
+  fill: #f7f4ee;
+  opacity: 0;
+  translate: 0 -6px;
+  transition: opacity 0.3s, translate 0.3s;
+}
+
+.full .heap {
+  opacity: 1;
+  translate: 0;
+}
+
+#throw {
+  min-height: 3.25rem;
+  font-size: 1.1rem;
+  touch-action: manipulation;
+}
+
+/* On a small screen, the button has to be in view together with the kiln. */
+@media (max-width: 56rem) and (orientation: portrait) {
+  main {
+    grid-template-columns: minmax(0, 1fr);
+    align-content: start;
+  }
+
+  .salt { order: -1; }
+}
+
+@media (max-height: 38rem) {
+  main { align-items: start; }
+  .salt { order: -1; }
+}

@@ -1,0 +1,45 @@
+import widgets/shortcuts
+
+import ../play
+import ./kiln_picture { KilnPicture }
+
+pub view FiringScreen() {
+  <main>
+    <KilnPicture/>
+    <aside>
+      <p class="lead">
+        "Salt turns to vapor in the fire, and glazes the clay that it touches. "
+        "Watch the damper swing, and pick your moment."
+      </p>
+      <Salt/>
+    </aside>
+  </main>
+}
+
+view Salt() {
+  live left = play.firing.scoops_left()
+  live scoops = play.firing.scoops
+
+  <section class="salt" aria-label="Salt">
+    <div class="scoops">
+      for scoop in 0..@scoops {
+        <svg viewBox="0 0 32 28" aria-hidden="true" class.full={scoop < @left}>
+          <path class="heap" d="M4 16 Q11 4 16 3 Q21 4 28 16Z"/>
+          <path class="bowl" d="M1 15H31Q30 27 16 27Q2 27 1 15Z"/>
+        </svg>
+      }
+      <span id="scoops" role="status">"{@left.with_noun("scoop", "scoops")} left"</span>
+    </div>
+    <button
+      id="throw"
+      class="primary"
+      aria-label="Throw salt"
+      autofocus
+      disabled={@left == 0}
+      on.click={play.throw_salt()}
+    >
+      "Throw salt"
+      <span class="wide-only"><shortcuts.KeyCaps keys="space"/></span>
+    </button>
+  </section>
+}
