@@ -24,7 +24,7 @@ pub fn make_puff() -> OffscreenCanvas {
 pub fn paint(pen: Pen, puff: OffscreenCanvas, wisps: [Wisp]) {
   pen.fill_style = "white"
   for wisp in wisps {
-    if wisp.is_airborne() { paint_wisp(pen, puff, wisp) }
+    if wisp.is_airborne() and wisp.has_risen() { paint_wisp(pen, puff, wisp) }
   }
 
   pen.global_alpha = 1
@@ -34,10 +34,17 @@ fn paint_wisp(pen: Pen, puff: OffscreenCanvas, wisp: Wisp) {
   // It shrinks and sinks as the flue draws it in.
   freedom = min(1.0, vector.between(wisp.at, draft.flue.center).length() / 1100.0)
   at = stage.raised(stage.on_floor(wisp.at), stage.lift * freedom * freedom)
-  size = freedom * min(30.0 + F64(wisp.age), 46.0 + 9.0 * F64(wisp.number % 5))
+  size = freedom * min(14.0 + F64(wisp.age), 24.0 + 10.0 * F64(wisp.number % 5))
   fullness = F64(wisp.load) / vapor.grains_per_wisp
-  pen.global_alpha = 0.17 * fullness.pow(0.7)
-  pen.draw_image(puff, at.x - size / 2.0, at.y - size / 2.0, size, size)
+  pen.global_alpha = 0.16 * fullness.pow(0.7)
+
+  // It's drawn out along the way that it's going.
+  heading = vector.between(wisp.last_at, wisp.at)
+  pen.save()
+  pen.transform(1, 0, 0, stage.tilt, at.x, at.y)
+  pen.rotate(heading.y.atan2(heading.x))
+  pen.draw_image(puff, -size, -size / 2.0, 2.0 * size, size)
+  pen.restore()
   if wisp.number % 3 == 0 {
     pen.global_alpha = fullness * (0.5 + 0.5 * (F64(wisp.age + 7 * wisp.number) / 4.0).sin())
     pen.fill_rect(at.x - 1.0, at.y - 1.0, 2, 2)

@@ -14,11 +14,24 @@ pub const reach = 350
 // A wisp that hasn't found the flue after this many ticks leaks out through the roof.
 pub const lifetime = 400
 
-pub data Wisp { number: Int, at: Point, load: Grains = grains_per_wisp, age: Int = 0 }
+// `last_at` is where it was a tick ago.
+pub data Wisp {
+  number: Int,
+  at: Point,
+  last_at: Point,
+  load: Grains = grains_per_wisp,
+  age: Int = 0,
+}
 
-pub fn Wisp.new(number: Int) -> Wisp { Wisp { number, at: draft.source(number) } }
+pub fn Wisp.new(number: Int) -> Wisp {
+  at = draft.source(number)
+  Wisp { number, at, last_at: at }
+}
 
 pub fn Wisp.is_airborne(self) -> Bool { @load > 0 }
+
+// Salt takes about half a second to boil away, so the cloud leaves the fire as a plume.
+pub fn Wisp.has_risen(self) -> Bool { @age > @number * 23 % 37 }
 
 pub spec fn total_glaze(coats: [Coat]) -> Int { coats.sum(glaze => glaze.sum()) }
 
@@ -30,10 +43,13 @@ pub fn Wisp.drift(edit self, tick: Int, pots: [Disc], edit coats: List<Coat>) ->
   claim @load + total_glaze(coats) + result == old @load + total_glaze(old coats)
   claim @load <= old @load
 
+  @age += 1
+  if not @has_risen() { return 0 }
+
   from = @at
   to = draft.carry(from, @number, tick, pots)
   if pots.all(pot => not pot.blocks(from, to)) { @at = to }
-  @age += 1
+  @last_at = from
 
   if pots.find_where(pot => is_in_reach(pot, @at)) is some(index) {
     pot = pots[index]
