@@ -1,8 +1,8 @@
-import test_tabs { BrowserTab, css, open_tab, wait }
+import test_tabs { css, open_tab, wait }
+
+import ./helpers { scoops_left }
 
 with test_tabs
-
-fn scoops_left(tab: BrowserTab) -> Text { tab.texts(css("#scoops"))[0] }
 
 test "the kiln's floor is painted" {
   floor = open_tab("/").color_at(css("canvas:first-child"), 400.0, 500.0)

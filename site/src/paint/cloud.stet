@@ -1,7 +1,6 @@
 // The vapor. Each wisp is a soft puff that fades as it gives up its load.
 import browser
 
-import ../rules/draft
 import ../rules/vapor { Wisp }
 import ../rules/vector
 import ./stage { Pen }
@@ -31,10 +30,8 @@ pub fn paint(pen: Pen, puff: OffscreenCanvas, wisps: [Wisp]) {
 }
 
 fn paint_wisp(pen: Pen, puff: OffscreenCanvas, wisp: Wisp) {
-  // It shrinks and sinks as the flue draws it in.
-  freedom = min(1.0, vector.between(wisp.at, draft.flue.center).length() / 1100.0)
-  at = stage.raised(stage.on_floor(wisp.at), stage.lift * freedom * freedom)
-  size = freedom * min(14.0 + F64(wisp.age), 24.0 + 10.0 * F64(wisp.number % 5))
+  at = stage.in_draft(wisp.at)
+  size = stage.buoyancy(wisp.at) * min(14.0 + F64(wisp.age), 24.0 + 10.0 * F64(wisp.number % 5))
   fullness = F64(wisp.load) / vapor.grains_per_wisp
   pen.global_alpha = 0.16 * fullness.pow(0.7)
 

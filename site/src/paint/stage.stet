@@ -2,6 +2,7 @@
 import browser
 import math { tau }
 
+import ../rules/draft
 import ../rules/geometry { Point }
 import ../rules/vector { Vector }
 
@@ -26,6 +27,13 @@ pub fn on_floor(point: Point) -> Vector {
 }
 
 pub fn in_air(point: Point) -> Vector { raised(on_floor(point), lift) }
+
+// This is 1 for most of the kiln, and falls toward 0 as the flue draws the air down.
+pub fn buoyancy(point: Point) -> F64 {
+  min(1.0, vector.between(point, draft.flue.center).length() / 1100.0)
+}
+
+pub fn in_draft(point: Point) -> Vector { raised(on_floor(point), lift * buoyancy(point).powi(2)) }
 
 pub fn raised(at: Vector, rise: F64) -> Vector { Vector { x: at.x, y: at.y - rise } }
 

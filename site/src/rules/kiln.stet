@@ -10,9 +10,11 @@ pub type KilnNumber = Int where 1 <= it <= 999_999
 
 pub data Kiln { number: KilnNumber, pots: List<Pot>, plan: Plan }
 
+// This seed gives a first kiln that shows each kind of route. Changing it changes every kiln.
+const series = 2
+
 table size_of(number: KilnNumber) -> (PotCount, Int) {
-  1     => (3, 3)
-  2     => (4, 4)
+  1..=2 => (4, 3)
   3..=4 => (5, 4)
   5..=6 => (6, 5)
   else  => (7, 6)
@@ -21,7 +23,7 @@ table size_of(number: KilnNumber) -> (PotCount, Int) {
 // Sets the pots again and again, until the potter can make every one a First or better.
 pub fn Kiln.new(number: KilnNumber) -> Kiln {
   (pot_count, scoops) = size_of(number)
-  var rng = random.new(number)
+  var rng = random.stream(series, number)
   loop {
     pots = setting.arrange(edit rng, pot_count)
     plan = potter.plan(pots.map(pot => pot.disc), scoops)

@@ -1,9 +1,10 @@
 // The potter rehearses each kiln, and orders only the sides that some choice of throws can glaze.
 import ./coat { Coat, strip_count }
 import ./draft
+import ./forecast { Forecast }
 import ./geometry { Disc }
 import ./grading { Order, Score }
-import ./vapor { Wisp }
+import ./vapor
 
 // The potter thinks of throwing only at multiples of this tick.
 const ticks_between_choices = 30
@@ -14,24 +15,13 @@ const rehearsal_wisps = 24
 // `throws` are ticks within one swing of the damper. There's an order and a score for each pot.
 pub data Plan { throws: List<Int>, orders: List<Order>, scores: List<Score> }
 
-// The coats that one scoop would leave, if it were shared among `wisp_count` wisps.
-pub fn rehearse(pots: [Disc], thrown_at: Int, wisp_count: Int) -> List<Coat> {
-  var coats = List.filled(pots.size, coat.bare_coat())
-  for number in 0..wisp_count {
-    var wisp = Wisp { ..Wisp(number), load: vapor.grains_per_scoop / wisp_count }
-    while wisp.is_airborne() { _ = wisp.drift(thrown_at + wisp.age, pots, edit coats) }
-  }
-
-  coats
-}
-
 pub fn plan(pots: [Disc], scoops: Int) -> Plan {
   choices = List.filled_by(
     draft.swing_ticks / ticks_between_choices,
-    i => rehearse(pots, i * ticks_between_choices, rehearsal_wisps),
+    i => Forecast(pots, i * ticks_between_choices, rehearsal_wisps).coats,
   )
   throws = best_picks(choices, scoops).sorted().map(pick => pick * ticks_between_choices)
-  coats = layered(throws.map(tick => rehearse(pots, tick, vapor.wisps_per_scoop)))
+  coats = layered(throws.map(tick => Forecast(pots, tick, vapor.wisps_per_scoop).coats))
   orders = coats.map(order_for)
   Plan {
     throws,

@@ -2,7 +2,7 @@ import ./geometry { Point }
 
 test "the order for a pot in front of the firebox faces the fire" {
   pot = Disc { center: Point { x: 0, y: 2200 }, radius: 600 }
-  order = order_for(rehearse([pot], 410, 240)[0])
+  order = order_for(Forecast([pot], 410, 240).coats[0])
   expect order.wish_for(7) == :gloss and order.wish_for(22) == :bare
 }
 

@@ -11,6 +11,11 @@ pub view FiringScreen() {
         "Salt turns to vapor in the fire, and glazes the clay that it touches. "
         "Watch the damper swing, and pick your moment."
       </p>
+      <ul class="legend">
+        <li><span class="key wanted"></span>"Glaze this side. Too much will drip."</li>
+        <li><span class="key unwanted"></span>"Keep this side bare."</li>
+        <li><span class="key landing"></span>"A scoop thrown now would land here."</li>
+      </ul>
       <Salt/>
     </aside>
   </main>

@@ -25,19 +25,14 @@ fn fit_to_screen(canvas: HTMLCanvasElement) {
 }
 
 pub view KilnPicture() {
-  <div class="kiln">
+  // The keyboard has a button of its own for this click.
+  <div class="kiln" role="presentation" on.click={play.throw_salt()}>
     <canvas
       width="2000"
       height="1800"
       aria-hidden="true"
       on.mount={if element.get_context("2d") is some(pen) { chamber.paint(pen) }}
     ></canvas>
-    <canvas
-      id="kiln"
-      role="img"
-      aria-label="The kiln"
-      on.click={play.throw_salt()}
-      on.mount={await animate(element)}
-    ></canvas>
+    <canvas id="kiln" role="img" aria-label="The kiln" on.mount={await animate(element)}></canvas>
   </div>
 }

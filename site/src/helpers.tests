@@ -1,0 +1,16 @@
+import test_tabs { BrowserTab, css, open_blank_tab, wait }
+
+pub fn scoops_left(tab: BrowserTab) -> Text { tab.texts(css("#scoops"))[0] }
+
+// With few frames a second, a whole firing is quick to play.
+pub fn open_game(address: Str = "/") -> BrowserTab {
+  tab = open_blank_tab()
+  tab.set_frame_rate(4)
+  tab.visit(address)
+  tab
+}
+
+pub fn throw_after(tab: BrowserTab, time: Duration) {
+  wait(time)
+  tab.click("Throw salt")
+}

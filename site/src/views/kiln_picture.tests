@@ -1,0 +1,59 @@
+import test_tabs { BrowserTab, TestColor, css, wait }
+
+import ../helpers { open_game, throw_after }
+import ../rules/geometry { Disc }
+import ../rules/kiln { Kiln }
+
+with test_tabs
+
+// The color over a place in the kiln, at the height of the vapor.
+fn color_over(tab: BrowserTab, x: F64, y: F64) -> TestColor {
+  zoom = tab.bounding_box(css("#kiln")).width / 1000.0
+  tab.color_at(css("#kiln"), (500.0 + x * 0.089) * zoom, (430.0 + y * 0.0712) * zoom)
+}
+
+// The color at a distance from the middle of one of a pot's strips.
+fn color_beside(tab: BrowserTab, pot: Disc, strip: Int, distance: Int) -> TestColor {
+  (angle, radius) = (F64(strip * 12 + 6).to_radians(), F64(pot.radius + distance))
+  color_over(
+    tab,
+    F64(pot.center.x) + radius * angle.cos(),
+    F64(pot.center.y) + radius * angle.sin(),
+  )
+}
+
+test "each pot has a turquoise band where gloss is ordered, and pink dots opposite" {
+  tab = open_game()
+  first = Kiln(1)
+  for i, pot in first.pots {
+    start = first.plan.orders[i].first_strip
+    band = [1, 4, 8].map(strip => color_beside(tab, pot.disc, start + strip, 225))
+    dots = [15, 19, 24].map(strip => color_beside(tab, pot.disc, start + strip, 225))
+    expect band.count(color => color.g > color.r + 80) >= 2
+    expect dots.any(color => color.r > 230 and 120 < color.b < 160)
+  }
+}
+
+test "the forecast follows the damper, and lights up the pot that's in its way" {
+  tab = open_game()
+  front_left = Kiln(1).pots[3].disc
+  wait(2.5s)
+  expect color_over(tab, -3000.0, 0.0).a > 20 and color_over(tab, 3000.0, 0.0).a == 0
+  expect color_beside(tab, front_left, 3, 350).b > 180
+  wait(7s)
+  expect color_over(tab, -3000.0, 0.0).a == 0 and color_over(tab, 3000.0, 0.0).a > 20
+  expect color_beside(tab, front_left, 3, 350).b < 80
+}
+
+test "a scoop shows as a pale cloud, and darkens only the pot that it reaches" {
+  tab = open_game()
+  [_, _, middle, front_left] = Kiln(1).pots.map(pot => pot.disc) else panic("kiln 1 has four pots")
+  bare = [middle, front_left].map(pot => color_beside(tab, pot, 3, -200))
+  throw_after(tab, 2.5s)
+  expect color_over(tab, -800.0, 3800.0).b < 120
+  wait(0.75s)
+  expect color_over(tab, -800.0, 3800.0).b > 200
+  wait(7s)
+  expect color_beside(tab, middle, 3, -200) == bare[0]
+  expect color_beside(tab, front_left, 3, -200).g < bare[1].g - 30
+}
