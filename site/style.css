@@ -59,3 +59,8 @@ h1 {
 .key.wanted { background: #52e5d0; }
 .key.unwanted { background: radial-gradient(circle, #ff8d8d 2.5px, transparent 3px) 0 0 / 9px 6px; }
 .key.landing { background: linear-gradient(90deg, #fff6d640, #fff6d6, #fff6d640); }
+
+.finish-bare { background: #e2cbac; }
+.finish-thin { background: #c98d55; }
+.finish-gloss { background: #3f6fd0; }
+.finish-drips { background: repeating-linear-gradient(90deg, #b0daaa 0 2px, #2c6c50 2px 4px); }

@@ -9,12 +9,34 @@ const longest_frame_ms = 250.0
 
 pub var current = Kiln(1)
 pub var firing = @current.light()
+pub var is_open = false
 
-pub fn throw_salt() { _ = @firing.throw_scoop() }
+pub live can_open = not @firing.throws.is_empty() and @firing.airborne() == 0
 
-pub fn start_over() { @firing = @current.light() }
+pub fn throw_salt() {
+  if not @is_open { _ = @firing.throw_scoop() }
+}
+
+pub fn open_kiln() {
+  if @can_open { @is_open = true }
+}
+
+pub fn start_over() {
+  @firing = @current.light()
+  @is_open = false
+  Window.focus("throw")
+}
+
+task open_when_spent {
+  run while @can_open and @firing.scoops_left() == 0
+
+  await sleep(700ms)
+  open_kiln()
+}
 
 task burn {
+  run while not @is_open
+
   var last_frame = await Window.next_frame()
 
   // Starting half a tick ahead keeps a frame that's slightly early or late from changing the count.

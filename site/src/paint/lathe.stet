@@ -133,7 +133,7 @@ fn lighting(right: F64, up: F64, forward: F64, tilt: F64) -> (F64, F64) {
   y = (up * level_gaze - forward * tilt) / length
   z = (up * tilt + forward * level_gaze) / length
   lamp_height = 0.62 - tilt
-  light = 0.3 + 0.74 * max(0.0, -0.48 * x + lamp_height * y + 0.78 * z) + 0.14 * max(0.0, x)
+  light = 0.3 + 0.74 * max(0.0, -0.48 * x + lamp_height * y + 0.78 * z) + 0.24 * max(0.0, x)
   main_glare = max(0.0, -0.33 * x + 0.5 * lamp_height * y + 0.93 * z).powi(36)
   side_glare = max(0.0, 0.8 * x + 0.15 * y + 0.58 * z).powi(26)
   (light, main_glare + 0.5 * side_glare)

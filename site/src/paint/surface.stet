@@ -103,7 +103,16 @@ pub fn paint(edit pixels: [u8], dots: [Dot], texture: Texture, slip: Slip, glaze
 
     index = (dot.column + turn) % columns
     spot = (dot.level * (tile - 1)).to_int_clamped(0, tile - 1) * tile + index % tile
-    paint_dot(edit pixels, dot, around[index], tint, texture.pits[spot], texture.blotches[spot])
+    blotch = texture.blotches[spot]
+
+    // The edge of a glaze wavers by up to a strip, as if a flame had licked it.
+    waver = ((blotch - 0.5) * 2.0 * columns_per_strip).to_int_clamped(-columns, columns)
+    column = Column {
+      ..around[index],
+      wetness: around[(index + waver + columns) % columns].wetness,
+    }
+
+    paint_dot(edit pixels, dot, column, tint, texture.pits[spot], blotch)
   }
 }
 
@@ -118,7 +127,7 @@ fn paint_dot(edit pixels: [u8], dot: Dot, column: Column, tint: Color, pit: F64,
   cover = ((column.wetness * 1.2 - 0.6 * pit - 0.4 * blotch) * 4.0).clamp(0.0, 1.0)
   color = clay.mixed(toasted_clay, min(1.0, column.wetness * 2.5)).mixed(tint, cover)
   mottle =
-    mix(0.94 + 0.06 * pit + 0.04 * blotch, 1.05 + 0.25 * (pit + blotch - column.wetness), cover)
+    mix(0.94 + 0.06 * pit + 0.04 * blotch, 1.12 + 0.25 * (pit + blotch - column.wetness), cover)
   glint = (dot.glare * (0.6 + 1.6 * pit) - 0.55).clamp(0.0, 0.8)
   put(edit pixels, dot.pixel, color, dot.light * mottle, cover * (210.0 * glint + 55.0 * dot.glare))
 }

@@ -46,6 +46,12 @@ pub fn Firing.glaze(self) -> Int {
   @coats.sum(glaze => glaze.sum())
 }
 
+pub fn Firing.percent_glazed(self) -> Int {
+  claim 0 <= result <= 100
+
+  if @throws.is_empty() { 0 } else { 100 * @glaze() / @released() }
+}
+
 // Returns false if the salt has run out.
 pub fn Firing.throw_scoop(edit self) -> Bool {
   claim result == (old @scoops_left() > 0)

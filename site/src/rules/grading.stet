@@ -62,18 +62,46 @@ pub fn score(order: Order, glaze: Coat) -> Score {
   max(0, points)
 }
 
+pub table Flaw | remark: Str {
+  bare_patch   | "Bare patches."
+  thin_patch   | "Thin in places."
+  stray_glaze  | "Glaze on its bare side."
+  drips        | "Drips."
+}
+
+table is_flaw(flaw: Flaw, wish: Wish, finish: Finish) -> Bool {
+  :bare_patch  | :gloss | :bare                     => true
+  :thin_patch  | :gloss | :thin                     => true
+  :stray_glaze | :bare  | :thin or :gloss or :drips => true
+  :drips       | _      | :drips                    => true
+  _            | _      | _                         => false
+}
+
+// The player is told of a flaw exactly when it costs points.
+claim every wish: Wish {
+  every finish: Finish {
+    Flaw.all.any(flaw => is_flaw(flaw, wish, finish))
+      == Finish.all.any(other => points_for(wish, other) > points_for(wish, finish))
+  }
+}
+
+pub fn flaws(order: Order, glaze: Coat) -> List<Flaw> {
+  strips = List.filled_by(strip_count, strip => (order.wish_for(strip), finish_of(glaze[strip])))
+  Flaw.all.filter(flaw => strips.any(((wish, finish)) => is_flaw(flaw, wish, finish)))
+}
+
 pub table Grade | label: Str {
   prize         | "Prize pot"
-  first         | "First"
-  second        | "Second"
-  waster        | "Waster"
+  good          | "Good"
+  flawed        | "Flawed"
+  spoiled       | "Spoiled"
 }
 
 pub table grade_of(points: Score) -> Grade {
   90..=100 => :prize
-  70..=89  => :first
-  40..=69  => :second
-  else     => :waster
+  70..=89  => :good
+  40..=69  => :flawed
+  else     => :spoiled
 }
 
 // A firing's score is the mean of its pots', rounded down, so that 100 means every pot is perfect.

@@ -41,9 +41,15 @@ test "a pot that's glazed on the wrong side gets 0, and no less" {
   expect score(front, glazed(17, 10, glossy)) == 0
 }
 
+test "each kind of flaw is named once" {
+  expect flaws(front, glazed(2, 10, glossy)).is_empty()
+  expect flaws(front, glazed(2, 5, 5_000)) == [:bare_patch, :thin_patch]
+  expect flaws(front, glazed(0, 30, runny)) == [:stray_glaze, :drips]
+}
+
 test "grades change at 40, 70 and 90" {
   scores: List<Score> = [39, 40, 69, 70, 89, 90]
-  expect scores.map(grade_of) == [:waster, :second, :second, :first, :first, :prize]
+  expect scores.map(grade_of) == [:spoiled, :flawed, :flawed, :good, :good, :prize]
 }
 
 expect mean([100, 100, 99]) == 99

@@ -20,14 +20,14 @@ table size_of(number: KilnNumber) -> (PotCount, Int) {
   else  => (7, 6)
 }
 
-// Sets the pots again and again, until the potter can make every one a First or better.
+// Sets the pots again and again, until the potter can make every one Good or better.
 pub fn Kiln.new(number: KilnNumber) -> Kiln {
   (pot_count, scoops) = size_of(number)
   var rng = random.stream(series, number)
   loop {
     pots = setting.arrange(edit rng, pot_count)
     plan = potter.plan(pots.map(pot => pot.disc), scoops)
-    if plan.scores.all(points => grading.grade_of(points) is :prize | :first) {
+    if plan.scores.all(points => grading.grade_of(points) is :prize | :good) {
       return Kiln { number, pots, plan }
     }
   }

@@ -49,6 +49,12 @@ aside {
   touch-action: manipulation;
 }
 
+.choices {
+  display: grid;
+  grid-template-columns: 1fr 1fr;
+  gap: 0.6rem;
+}
+
 /* On a small screen, the button has to be in view together with the kiln. */
 @media (max-width: 56rem) and (orientation: portrait) {
   main {

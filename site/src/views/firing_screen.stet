@@ -46,5 +46,9 @@ view Salt() {
       "Throw salt"
       <span class="wide-only"><shortcuts.KeyCaps keys="space"/></span>
     </button>
+    <div class="choices">
+      <button on.click={play.start_over()}>"Start over"</button>
+      <button disabled={not play.can_open} on.click={play.open_kiln()}>"Open the kiln"</button>
+    </div>
   </section>
 }

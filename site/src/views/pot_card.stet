@@ -1,0 +1,69 @@
+import browser
+import math { tau }
+
+import ../paint/stand { Stand }
+import ../rules/coat { Coat, strip_count }
+import ../rules/grading { Order, Score }
+import ../rules/setting { Pot }
+
+const turn_ms = 9000.0
+
+pub view PotCard(pot: Pot, order: Order, glaze: Coat, score: Score) {
+  grade = grading.grade_of(score)
+  flaws = grading.flaws(order, glaze)
+
+  <li>
+    <TurningPot pot={pot} order={order} glaze={glaze}/>
+    <h3>{pot.name()}</h3>
+    <p class="grade grade-{grade.name}"><strong>"{score}"</strong>" {grade.label}"</p>
+    <Unrolled order={order} glaze={glaze}/>
+    <p class="flaws">
+      if flaws.is_empty() {
+        "Just as ordered."
+      } else {
+        "{flaws.map(flaw => flaw.remark).join(" ")}"
+      }
+    </p>
+  </li>
+}
+
+// The pot turns by itself, unless it's being held.
+view TurningPot(pot: Pot, order: Order, glaze: Coat) {
+  var turn = 0.0
+  var is_held = false
+
+  fn animate(canvas: HTMLCanvasElement) {
+    pen = canvas.get_context("2d") else return
+    var display = Stand(pot, order, glaze)
+    display.paint(pen, @turn)
+    var last_frame = await Window.next_frame()
+    loop {
+      now = await Window.next_frame()
+      if not @is_held { @turn += (now - last_frame) / turn_ms * tau }
+      last_frame = now
+      display.paint(pen, @turn)
+    }
+  }
+
+  <canvas
+    width={stand.width}
+    height={stand.height}
+    role="img"
+    aria-label="The {pot.name()}, turning on a stand"
+    on.pointerdown={@is_held = event.button == 0}
+    on.pointermove={if @is_held { @turn += 3.0 * event.dx / event.width }}
+    on.pointerup={@is_held = false}
+    on.pointercancel={@is_held = false}
+    on.mount={await animate(element)}
+  ></canvas>
+}
+
+// The whole coat, laid out flat. It's cut along a flank, so that neither ordered side is split.
+view Unrolled(order: Order, glaze: Coat) {
+  <div class="unrolled" aria-hidden="true">
+    for place in 0..strip_count {
+      strip = (order.first_strip + 11 - place).floor_mod(strip_count)
+      <span class="finish-{coat.finish_of(glaze[strip]).name} wish-{order.wish_for(strip).name}"></span>
+    }
+  </div>
+}

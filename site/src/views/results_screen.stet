@@ -1,0 +1,46 @@
+import ../play
+import ../rules/coat { Finish }
+import ../rules/grading { Grade }
+import ./pot_card { PotCard }
+
+table verdict(grade: Grade) -> Str {
+  :prize   => "A beautiful firing"
+  :good    => "A good firing"
+  :flawed  => "An uneven firing"
+  :spoiled => "One for the shard pile"
+}
+
+pub view ResultsScreen() {
+  live scores = play.current.scores(play.firing)
+  live total = grading.mean(@scores)
+
+  <main>
+    <hgroup>
+      // The focus comes here, and not to a button, so that one press too many skips nothing.
+      <h2 tabindex="-1" autofocus>"{verdict(grading.grade_of(@total))}: {@total} out of 100"</h2>
+      <p id="summary">
+        "The potter gets {play.current.potters_score()} from this kiln. "
+        "{play.firing.percent_glazed()}% of the salt that you threw became glaze."
+      </p>
+    </hgroup>
+    <ul class="pots">
+      for i, pot in play.current.pots key i {
+        <PotCard
+          pot={pot}
+          order={play.current.plan.orders[i]}
+          glaze={play.firing.coats[i]}
+          score={@scores[i]}
+        />
+      }
+    </ul>
+    <p class="finishes">
+      <span>"Drag a pot to turn it. Each bar is a whole coat, unrolled."</span>
+      for finish in Finish.all {
+        <span><i class="finish-{finish.name}"></i>{finish.label}</span>
+      }
+    </p>
+    <div class="row">
+      <button on.click={play.start_over()}>"Fire it again"</button>
+    </div>
+  </main>
+}

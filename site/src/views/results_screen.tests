@@ -1,0 +1,117 @@
+import test_tabs { BrowserTab, css, wait }
+
+import ../helpers { open_game, scoops_left, throw_after }
+
+with test_tabs
+
+// Two scoops go left, where they overload the moss bottle, and one goes up the middle.
+fn fired_unevenly() -> BrowserTab {
+  tab = open_game()
+  for time in [2.5s, 0.5s, 4s] { throw_after(tab, time) }
+
+  wait(8s)
+  tab
+}
+
+// The cobalt urn is glazed on the side that faced the player.
+fn opened_after_one_scoop() -> BrowserTab {
+  tab = open_game()
+  throw_after(tab, 7s)
+  wait(7s)
+  tab.click("Open the kiln")
+  tab
+}
+
+const urn = css(".pots li:nth-child(3) canvas")
+
+fn shows_blue(tab: BrowserTab) -> Bool {
+  color = tab.color_at(urn, 136.0, 170.0)
+  color.b > color.r
+}
+
+test "the kiln opens once the last cloud has gone, and every pot is graded" {
+  tab = fired_unevenly()
+  expect tab.texts(css(".pots h3")) == ["Rust gourd", "Amber jar", "Cobalt urn", "Moss bottle"]
+  expect tab.texts(css(".grade")) == ["100 Prize pot", "84 Good", "85 Good", "56 Flawed"]
+  expect tab.texts(css("h2")) == ["A good firing: {(100 + 84 + 85 + 56) / 4} out of 100"]
+  expect tab.texts(css("#summary"))
+    == ["The potter gets 96 from this kiln. 85% of the salt that you threw became glaze."]
+  expect tab.texts(css(".flaws")) == [
+    "Just as ordered.",
+    "Thin in places. Glaze on its bare side.",
+    "Thin in places.",
+    "Glaze on its bare side. Drips.",
+  ]
+}
+
+test "each pot's score adds up from its unrolled bar" {
+  tab = fired_unevenly()
+  prices = [
+    (".wish-gloss.finish-gloss", 10),
+    (".wish-gloss.finish-thin", 5),
+    (".wish-gloss.finish-drips", 2),
+    (".wish-bare.finish-thin", -2),
+    (".wish-bare.finish-gloss", -6),
+  ]
+  for i, score in [100, 84, 85, 56] {
+    card = ".pots li:nth-child({i + 1})"
+    expect tab.count(css("{card} .unrolled span")) == 30
+    expect prices.sum(((kind, points)) => points * tab.count(css("{card} {kind}"))) == score
+  }
+}
+
+test "a press too many leaves the results up, and firing again starts with bare pots" {
+  tab = fired_unevenly()
+  tab.press("space")
+  tab.click("Fire it again")
+  expect scoops_left(tab) == "3 scoops left" and tab.is_focused("Throw salt")
+
+  // This scoop goes right, far from the moss bottle.
+  throw_after(tab, 10s)
+  wait(7s)
+  tab.click("Open the kiln")
+  expect tab.texts(css(".grade"))[3] == "0 Spoiled"
+}
+
+test "the kiln can be opened early, but not before a throw or while there's vapor in it" {
+  tab = open_game()
+  expect tab.is_disabled("Open the kiln")
+  throw_after(tab, 1s)
+  expect tab.is_disabled("Open the kiln")
+  wait(8s)
+  tab.click("Open the kiln")
+  before = tab.screen()
+  tab.press("space")
+  expect tab.is_visible("Fire it again") and tab.screen() == before
+}
+
+test "starting over while the last cloud drifts doesn't open the kiln" {
+  tab = open_game()
+  for _ in 0..3 { throw_after(tab, 250ms) }
+  tab.click("Start over")
+  wait(8s)
+  tab.press("space")
+  expect scoops_left(tab) == "2 scoops left"
+}
+
+test "a pot turns to show the side that was hidden, and comes round again" {
+  tab = opened_after_one_scoop()
+  expect shows_blue(tab)
+  wait(4.5s)
+  expect not shows_blue(tab)
+  wait(4.75s)
+  expect shows_blue(tab)
+}
+
+test "a pot that's held stops, follows a drag, and turns again if the touch is interrupted" {
+  tab = opened_after_one_scoop()
+  tab.finger_down(urn, 5.0, 170.0)
+  wait(4.5s)
+  expect shows_blue(tab)
+  tab.finger_move(urn, 270.0, 170.0)
+  wait(500ms)
+  expect not shows_blue(tab)
+  tab.cancel_touch()
+  wait(4.5s)
+  expect shows_blue(tab)
+}
