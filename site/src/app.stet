@@ -2,6 +2,7 @@ import widgets/shortcuts
 
 import ./play
 import ./views/firing_screen { FiringScreen }
+import ./views/kiln_picker { KilnPicker }
 import ./views/results_screen { ResultsScreen }
 
 type Command = throw_salt | start_over
@@ -32,7 +33,10 @@ fn press_key(event: KeyEvent) {
 
 view Page() {
   <div class="game dark" on.keydown={press_key(event)}>
-    <header><h1>"Salt in the Kiln"</h1></header>
-    if play.is_open { <ResultsScreen/> } else { <FiringScreen/> }
+    <header>
+      <h1>"Salt in the Kiln"</h1>
+      <KilnPicker/>
+    </header>
+    if play.is_open { <ResultsScreen/> } else { <FiringScreen key={play.current.number}/> }
   </div>
 }

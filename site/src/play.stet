@@ -1,16 +1,24 @@
 // The game that's being played.
+import router
+
+import ./records
 import ./rules/draft
-import ./rules/kiln { Kiln }
+import ./rules/grading
+import ./rules/kiln { Kiln, KilnNumber }
 
 const tick_ms = 1000.0 / draft.ticks_per_second
 
 // A hidden tab gets no frames, and the kiln waits for it.
 const longest_frame_ms = 250.0
 
-pub var current = Kiln(1)
+live addressed: KilnNumber = KilnNumber.of(router.query("kiln")?.to_int() else 1) else 1
+
+pub var current = Kiln(@addressed)
 pub var firing = @current.light()
 pub var is_open = false
 
+pub live scores = @current.scores(@firing)
+pub live total = grading.mean(@scores)
 pub live can_open = not @firing.throws.is_empty() and @firing.airborne() == 0
 
 pub fn throw_salt() {
@@ -18,13 +26,29 @@ pub fn throw_salt() {
 }
 
 pub fn open_kiln() {
-  if @can_open { @is_open = true }
+  if not @can_open { return }
+  @is_open = true
+  records.note(@current.number, @total)
 }
 
 pub fn start_over() {
   @firing = @current.light()
   @is_open = false
   Window.focus("throw")
+}
+
+pub fn can_move_by(step: Int) -> Bool { KilnNumber.of(@current.number + step) is not none }
+
+pub fn move_by(step: Int) {
+  if can_move_by(step) { router.push("?kiln={@current.number + step}") }
+}
+
+task follow_address {
+  restart on @addressed
+
+  if @addressed == @current.number { return }
+  @current = Kiln(@addressed)
+  start_over()
 }
 
 task open_when_spent {

@@ -11,13 +11,12 @@ table verdict(grade: Grade) -> Str {
 }
 
 pub view ResultsScreen() {
-  live scores = play.current.scores(play.firing)
-  live total = grading.mean(@scores)
-
   <main>
     <hgroup>
       // The focus comes here, and not to a button, so that one press too many skips nothing.
-      <h2 tabindex="-1" autofocus>"{verdict(grading.grade_of(@total))}: {@total} out of 100"</h2>
+      <h2 tabindex="-1" autofocus>
+        "{verdict(grading.grade_of(play.total))}: {play.total} out of 100"
+      </h2>
       <p id="summary">
         "The potter gets {play.current.potters_score()} from this kiln. "
         "{play.firing.percent_glazed()}% of the salt that you threw became glaze."
@@ -29,7 +28,7 @@ pub view ResultsScreen() {
           pot={pot}
           order={play.current.plan.orders[i]}
           glaze={play.firing.coats[i]}
-          score={@scores[i]}
+          score={play.scores[i]}
         />
       }
     </ul>
@@ -41,6 +40,9 @@ pub view ResultsScreen() {
     </p>
     <div class="row">
       <button on.click={play.start_over()}>"Fire it again"</button>
+      if play.can_move_by(1) {
+        <button class="primary" on.click={play.move_by(1)}>"Next kiln"</button>
+      }
     </div>
   </main>
 }

@@ -1,0 +1,33 @@
+import icons { Icon }
+
+import ../play
+import ../records
+
+pub view KilnPicker() {
+  live number = play.current.number
+
+  <nav aria-label="Kilns">
+    <button
+      class="ghost icon"
+      aria-label="Kiln before"
+      disabled={not play.can_move_by(-1)}
+      on.click={play.move_by(-1)}
+    >
+      <Icon name={icons.chevron_left}/>
+    </button>
+    <p id="kiln-name">
+      <strong>"Kiln {@number}"</strong>
+      <small>
+        if records.best(@number) is some(best) { "Best {best}" } else { "Not fired yet" }
+      </small>
+    </p>
+    <button
+      class="ghost icon"
+      aria-label="Kiln after"
+      disabled={not play.can_move_by(1)}
+      on.click={play.move_by(1)}
+    >
+      <Icon name={icons.chevron_right}/>
+    </button>
+  </nav>
+}

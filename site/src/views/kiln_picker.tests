@@ -1,0 +1,54 @@
+import test_tabs { BrowserTab, css, wait }
+
+import ../helpers { open_game, scoops_left, throw_after }
+
+with test_tabs
+
+fn kiln_name(tab: BrowserTab) -> Text { tab.texts(css("#kiln-name"))[0] }
+
+test "moving to another kiln, or back, drops the firing that was under way" {
+  tab = open_game("/?kiln=2")
+  throw_after(tab, 1s)
+  tab.click("Kiln after")
+  wait(1s)
+  expect tab.address() == "/?kiln=3" and kiln_name(tab) == "Kiln 3 Not fired yet"
+  expect scoops_left(tab) == "4 scoops left"
+  tab.back()
+  wait(1s)
+  expect kiln_name(tab) == "Kiln 2 Not fired yet" and scoops_left(tab) == "3 scoops left"
+}
+
+test "an address that names no kiln gives the first" {
+  tab = open_game(each("/?kiln=0", "/?kiln=salt", "/?kiln=1000000"))
+  expect kiln_name(tab) == "Kiln 1 Not fired yet" and tab.is_disabled("Kiln before")
+}
+
+test "the last kiln has none after it" {
+  expect open_game("/?kiln=999999").is_disabled("Kiln after")
+}
+
+test "a kiln's best score outlasts a worse firing and a reload" {
+  set_time_limit(120s)
+  tab = open_game()
+  for time in [2.5s, 0.5s, 4s] { throw_after(tab, time) }
+  wait(8s)
+  expect kiln_name(tab) == "Kiln 1 Best 81"
+
+  tab.click("Fire it again")
+  for _ in 0..3 { tab.click("Throw salt") }
+  wait(8s)
+  tab.click("Next kiln")
+  expect kiln_name(tab) == "Kiln 2 Not fired yet" and tab.is_focused("Throw salt")
+  tab.click("Kiln before")
+  tab.reload()
+  expect kiln_name(tab) == "Kiln 1 Best 81"
+}
+
+test "the pots are graded even if the records are damaged and can't be saved" {
+  tab = open_game()
+  tab.store(:local, "records", "nonsense")
+  tab.set_storage_full(true)
+  for _ in 0..3 { tab.click("Throw salt") }
+  wait(8s)
+  expect tab.count(css(".grade")) == 4
+}
