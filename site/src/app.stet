@@ -5,11 +5,12 @@ import ./views/firing_screen { FiringScreen }
 import ./views/kiln_picker { KilnPicker }
 import ./views/results_screen { ResultsScreen }
 
-type Command = throw_salt | start_over
+type Command = throw_salt | start_over | toggle_hints
 
 const commands: List<shortcuts.Command<Command>> = [
   shortcuts.Command { id: :throw_salt, label: "Throw salt", keys: "space" },
   shortcuts.Command { id: :start_over, label: "Start over", keys: "r" },
+  shortcuts.Command { id: :toggle_hints, label: "Show when the potter throws", keys: "h" },
 ]
 
 var listener = shortcuts.Listener()
@@ -28,6 +29,7 @@ fn press_key(event: KeyEvent) {
   match command {
     :throw_salt => play.throw_salt()
     :start_over => play.start_over()
+    :toggle_hints => play.toggle_hints()
   }
 }
 

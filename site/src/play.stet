@@ -16,6 +16,7 @@ live addressed: KilnNumber = KilnNumber.of(router.query("kiln")?.to_int() else 1
 pub var current = Kiln(@addressed)
 pub var firing = @current.light()
 pub var is_open = false
+pub var shows_hints = false
 
 pub live scores = @current.scores(@firing)
 pub live total = grading.mean(@scores)
@@ -34,8 +35,16 @@ pub fn open_kiln() {
 pub fn start_over() {
   @firing = @current.light()
   @is_open = false
-  Window.focus("throw")
+  ready_to_throw()
 }
+
+pub fn toggle_hints() {
+  @shows_hints = not @shows_hints
+  ready_to_throw()
+}
+
+// Without this, the space bar would press the last control again, and throw nothing.
+pub fn ready_to_throw() { Window.focus("throw") }
 
 pub fn can_move_by(step: Int) -> Bool { KilnNumber.of(@current.number + step) is not none }
 
@@ -48,6 +57,7 @@ task follow_address {
 
   if @addressed == @current.number { return }
   @current = Kiln(@addressed)
+  @shows_hints = false
   start_over()
 }
 

@@ -2,6 +2,7 @@ import widgets/shortcuts
 
 import ../play
 import ./kiln_picture { KilnPicture }
+import ./swing_chart { SwingChart }
 
 pub view FiringScreen() {
   <main>
@@ -17,6 +18,7 @@ pub view FiringScreen() {
         <li><span class="key landing"></span>"A scoop thrown now would land here."</li>
       </ul>
       <Salt/>
+      <SwingChart/>
     </aside>
   </main>
 }

@@ -1,0 +1,14 @@
+section {
+  display: grid;
+  gap: 0.6rem;
+  padding-top: 1rem;
+  border-top: 1px solid #3a2820;
+}
+
+svg { width: min(100%, 24rem); }
+text { fill: #b9a594; font-size: 11px; }
+polyline { fill: none; stroke: #74482c; stroke-width: 2; }
+
+.hint { fill: none; stroke: #52e5d0; stroke-width: 2; }
+.thrown { fill: #f7f4ee; }
+.now { fill: #f0a040; }
