@@ -7,6 +7,9 @@ import ./stage { Pen }
 
 const puff_size = 64
 
+// Half of the wisps look as good as all of them, and take half as long to draw.
+const wisps_drawn = vapor.wisps_per_scoop / 2
+
 pub fn make_puff() -> OffscreenCanvas {
   puff = OffscreenCanvas(puff_size, puff_size)
   pen = puff.get_context("2d") else panic("a new canvas has a 2D context")
@@ -23,7 +26,9 @@ pub fn make_puff() -> OffscreenCanvas {
 pub fn paint(pen: Pen, puff: OffscreenCanvas, wisps: [Wisp]) {
   pen.fill_style = "white"
   for wisp in wisps {
-    if wisp.is_airborne() and wisp.has_risen() { paint_wisp(pen, puff, wisp) }
+    if wisp.number < wisps_drawn and wisp.is_airborne() and wisp.has_risen() {
+      paint_wisp(pen, puff, wisp)
+    }
   }
 
   pen.global_alpha = 1
@@ -33,7 +38,7 @@ fn paint_wisp(pen: Pen, puff: OffscreenCanvas, wisp: Wisp) {
   at = stage.in_draft(wisp.at)
   size = stage.buoyancy(wisp.at) * min(14.0 + F64(wisp.age), 24.0 + 10.0 * F64(wisp.number % 5))
   fullness = F64(wisp.load) / vapor.grains_per_wisp
-  pen.global_alpha = 0.16 * fullness.pow(0.7)
+  pen.global_alpha = 0.28 * fullness.pow(0.65)
 
   // It's drawn out along the way that it's going.
   heading = vector.between(wisp.last_at, wisp.at)

@@ -22,10 +22,13 @@ pub fn paint_trails(pen: Pen, trails: [List<Point>], tick: Int) {
     }
 
     // Faint, wide strokes add up to a river of heat, and bright dashes run along it.
-    pen.stroke_style = "rgb(255 120 30 / 0.04)"
-    pen.line_width = 14 + number % 4 * 7
-    pen.set_line_dash(List<Int>())
-    pen.stroke()
+    if number < trails.size / 2 {
+      pen.stroke_style = "rgb(255 120 30 / 0.065)"
+      pen.line_width = 18 + number % 4 * 7
+      pen.set_line_dash(List<Int>())
+      pen.stroke()
+    }
+
     pen.stroke_style = "rgb(255 {160 + number % 4 * 20} 80 / 0.24)"
     pen.line_width = 1.6
     pen.set_line_dash([30 + number % 5 * 10, 60])

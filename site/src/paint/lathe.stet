@@ -4,8 +4,9 @@ import math { tau }
 
 import ../rules/setting { Form }
 
-// The pot's surface is divided into this many upright columns.
+// The pot's surface is divided into upright columns, and into rows from the foot up.
 pub const columns = 720
+pub const rows = 240
 
 const slices = 400
 const lip_width = 0.11
@@ -37,11 +38,45 @@ fn Profile.radius_at(self, level: F64) -> F64 {
   from + (to - from) * t * t * (3.0 - 2.0 * t) + bend
 }
 
-// One pixel of a pot. `glare` is near 1 where a glossy surface would mirror a lamp.
-pub data Dot { pixel: Int, column: Int, level: F64, light: F64, glare: F64 }
+// One pixel of a pot. `light` is 128 where a color shows as it is, and `glare` is 255 where a
+// glossy surface would mirror a lamp.
+data Dot { column: u16, row: u8, light: u8, glare: u8 }
 
-// `foot` is how far down the picture the middle of the pot's base is.
-pub data Shape { width: Int, height: Int, foot: F64, dots: List<Dot> }
+// These stand in for a row, where a pixel shows the dark inside of the pot or misses it altogether.
+pub const inside = 254
+pub const outside = 255
+
+// `foot` is how far down the picture the middle of the pot's base is. Each part of the dots has a
+// list of its own, which a browser reads several times as fast as a list of records.
+pub data Shape {
+  width: Int,
+  height: Int,
+  foot: F64,
+  columns: List<u16>,
+  rows: List<u8>,
+  lights: List<u8>,
+  glares: List<u8>,
+}
+
+fn Shape.new(width: Int, height: Int, foot: F64) -> Shape {
+  size = width * height
+  Shape {
+    width,
+    height,
+    foot,
+    columns: List.filled(size, u16(0)),
+    rows: List.filled(size, u8(outside)),
+    lights: List.filled(size, u8(0)),
+    glares: List.filled(size, u8(0)),
+  }
+}
+
+fn Shape.set(edit self, pixel: Int, dot: Dot) {
+  @columns[pixel] = dot.column
+  @rows[pixel] = dot.row
+  @lights[pixel] = dot.light
+  @glares[pixel] = dot.glare
+}
 
 data Slice { level: F64, radius: F64, slope: F64 }
 
@@ -60,34 +95,24 @@ pub fn shape_of(form: Form, radius: F64, tilt: F64) -> Shape {
   profile = profile_of(form)
   rise = profile.height * radius * (1.0 - tilt * tilt).sqrt()
   foot = rise + radius * tilt
-  width = whole(2.1 * radius)
-  height = whole(foot + radius * tilt) + 1
+  var shape = Shape(whole(2.1 * radius), whole(foot + radius * tilt) + 1, foot)
   stack = profile.slices_from_lip()
-  var dots = List<Dot>()
-  for x in 0..width {
-    across = (F64(x) + 0.5 - F64(width) / 2.0) / radius
+  for x in 0..shape.width {
+    across = (F64(x) + 0.5 - F64(shape.width) / 2.0) / radius
 
     // Each slice shows only where those above it haven't hidden it.
-    var is_hidden = List.filled(height, false), last_top = 0, last_bottom = 0
+    var last_top = 0, last_bottom = 0
     for slice in stack {
       if across.abs() >= slice.radius { continue }
       middle = foot - slice.level * rise
       half = (slice.radius * slice.radius - across * across).sqrt() * radius * tilt
       (top, bottom) = (whole(middle - half), whole(middle + half))
-      var y = top
-      while y < bottom {
-        if last_top <= y < last_bottom {
-          y = last_bottom
-          continue
+      for (from, to) in [(top, min(bottom, last_top)), (max(top, last_bottom), bottom)] {
+        for y in from..to {
+          pixel = y * shape.width + x
+          forward = (F64(y) + 0.5 - middle) / (radius * tilt)
+          if shape.rows[pixel] == outside { shape.set(pixel, dot_at(slice, across, forward, tilt)) }
         }
-
-        forward = (F64(y) + 0.5 - middle) / (radius * tilt)
-        if not is_hidden[y] {
-          dots.push(dot_at(y * width + x, slice, across, forward, tilt))
-        }
-
-        is_hidden[y] = true
-        y += 1
       }
 
       last_top = top
@@ -95,34 +120,29 @@ pub fn shape_of(form: Form, radius: F64, tilt: F64) -> Shape {
     }
   }
 
-  Shape { width, height, foot, dots }
+  shape
 }
+
+pub fn byte(value: F64) -> u8 { u8(value.to_int_clamped(0, 255)) }
 
 fn whole(pixels: F64) -> Int { pixels.round().to_int_clamped() }
 
-fn dot_at(pixel: Int, slice: Slice, across: F64, forward: F64, tilt: F64) -> Dot {
+fn dot_at(slice: Slice, across: F64, forward: F64, tilt: F64) -> Dot {
   distance = max(0.001, (across * across + forward * forward).sqrt())
   inset = (slice.radius - distance) / lip_width
-  column = whole(forward.atan2(across) / tau * columns).floor_mod(columns)
+  column = u16(whole(forward.atan2(across) / tau * columns).floor_mod(columns))
+  row = byte(slice.level * (rows - 1))
   is_top = slice.level == 1.0
   if is_top and inset > 1.0 {
-    light = 0.14 + (0.1 * across - 0.16 * forward) / slice.radius
-    return Dot { pixel, column, level: inside, light: max(0.03, light), glare: 0.0 }
+    light = 18.0 + (13.0 * across - 20.0 * forward) / slice.radius
+    return Dot { column, row: inside, light: byte(max(4.0, light)), glare: 0 }
   }
 
   (outward, up) = if is_top { (1.2 - 2.4 * inset, 1.0) } else { (1.0, -slice.slope) }
   (light, glare) = lighting(outward * across / distance, up, outward * forward / distance, tilt)
-  Dot {
-    pixel,
-    column,
-    level: slice.level,
-    light: light * min(1.0, 0.62 + 1.6 * slice.level),
-    glare,
-  }
+  foot_shadow = min(1.0, 0.62 + 1.6 * slice.level)
+  Dot { column, row, light: byte(128.0 * light * foot_shadow), glare: byte(255.0 * glare) }
 }
-
-// The level that's given to the dark inside of a pot, which takes no glaze.
-pub const inside = -1.0
 
 // The light and glare on a surface that faces this way. There's a lamp high on the left, and a
 // weaker one on the right.

@@ -2,20 +2,19 @@
 import browser
 
 import ../rules/coat { Coat }
-import ../rules/setting { Pot, Slip }
+import ../rules/setting { Pot }
 import ../rules/vector { Vector }
 import ./lathe { Shape }
 import ./stage { Pen }
-import ./surface { Texture }
+import ./surface { Surface }
 
 pub type Portrait {
   shape: Shape,
-  texture: Texture,
-  slip: Slip,
+  surface: Surface,
   radius: F64,
   sheet: OffscreenCanvas,
   image: ImageData,
-  shown: (Coat, Int)? = none,
+  shown: (Coat, u16)? = none,
 }
 
 // `radius` is in the picture's own pixels, so it sets how sharp the pot is.
@@ -23,17 +22,15 @@ pub fn Portrait.new(pot: Pot, radius: F64, tilt: F64) -> Portrait {
   shape = lathe.shape_of(pot.form, radius, tilt)
   sheet = OffscreenCanvas(shape.width, shape.height)
   image = ImageData(shape.width, shape.height)
-  Portrait { shape, texture: Texture(pot.disc.radius), slip: pot.slip, radius, sheet, image }
+  Portrait { shape, surface: Surface(pot.slip, pot.disc.radius), radius, sheet, image }
 }
 
-pub fn Portrait.show(edit self, glaze: Coat, turn: Int = 0) {
+pub fn Portrait.show(edit self, glaze: Coat, turn: u16 = 0) {
   if @shown is some((shown_glaze, shown_turn)) and shown_glaze == glaze and shown_turn == turn {
     return
   }
 
-  @image.data.update(
-    (edit pixels) => surface.paint(edit pixels, @shape.dots, @texture, @slip, glaze, turn)
-  )
+  @image.data.update((edit pixels) => @surface.paint(edit pixels, @shape, glaze, turn))
   @sheet.get_context("2d")?.put_image_data(@image, 0, 0)
   @shown = (glaze, turn)
 }

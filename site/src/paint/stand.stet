@@ -18,15 +18,17 @@ const tilt = 0.24
 const foot = Vector { x: 200.0, y: 376.0 }
 const table_radius = 168.0
 
-pub type Stand { portrait: Portrait, radius: F64, order: Order, glaze: Coat }
+pub type Stand { portrait: Portrait, radius: F64, zoom: F64, order: Order, glaze: Coat }
 
-pub fn Stand.new(pot: Pot, order: Order, take glaze: Coat) -> Stand {
+// `zoom` is how many of the canvas's pixels there are to each unit of the drawing.
+pub fn Stand.new(pot: Pot, order: Order, take glaze: Coat, zoom: F64) -> Stand {
   radius = 70.0 + F64(pot.disc.radius) / 10.0
-  Stand { portrait: Portrait(pot, radius, tilt), radius, order, glaze }
+  Stand { portrait: Portrait(pot, radius * zoom, tilt), radius, zoom, order, glaze }
 }
 
 // `turn` is in radians.
 pub fn Stand.paint(edit self, pen: Pen, turn: F64) {
+  pen.set_transform(@zoom, 0, 0, @zoom, 0, 0)
   pen.clear_rect(0, 0, width, height)
   paint_drum(pen, foot.y + 70.0, 96.0, 10.0, "#2a211e")
   paint_drum(pen, foot.y + 18.0, 30.0, 52.0, "#2a211e")
@@ -37,7 +39,7 @@ pub fn Stand.paint(edit self, pen: Pen, turn: F64) {
   }
 
   columns_turned = (turn / tau * lathe.columns).to_int_clamped()
-  @portrait.show(@glaze, turn: columns_turned.floor_mod(lathe.columns))
+  @portrait.show(@glaze, turn: u16(columns_turned.floor_mod(lathe.columns)))
   @portrait.draw(pen, foot, @radius)
 }
 

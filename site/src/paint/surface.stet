@@ -4,10 +4,16 @@ import random { Rng }
 
 import ../rules/coat { Coat, Grains, strip_count }
 import ../rules/setting { Slip }
-import ./lathe { Dot, columns }
+import ./lathe { Shape, byte, columns, rows }
 
 const columns_per_strip = columns / strip_count
-const tile = 240
+
+// Noise comes in square tiles, three of which wrap around a pot without a seam.
+const tile = rows
+
+// The wetness at which a glaze closes into a gloss. It's twice this where the glaze drips.
+const glossy = 32
+const roughnesses = 32
 
 data Color { red: F64, green: F64, blue: F64 }
 
@@ -23,12 +29,55 @@ table color_of(slip: Slip) -> Color {
   :plum   => Color { red: 104.0, green: 50.0, blue: 112.0 }
 }
 
-// Two tiles of smooth noise, from 0 to 1, which wrap around a pot without a seam.
-pub type Texture { pits: List<F64>, blotches: List<F64> }
+// A color, and how much it shines.
+data Shade { red: u8, green: u8, blue: u8, sheen: u8 }
 
-pub fn Texture.new(seed: Int) -> Texture {
+// All that can be worked out about a pot's surface before its coat is known.
+pub type Surface {
+  // These three are tiles. Rough spots are the last to take a glaze, and the edge of a glaze wavers
+  // as if a flame had licked it.
+  pits: List<u8>,
+  roughness: List<u8>,
+  waver: List<u8>,
+  // There's a shade for each wetness and roughness, and one for each row above the tip of a run.
+  shades: List<Shade>,
+  run_shades: List<Shade>,
+}
+
+pub fn Surface.new(slip: Slip, seed: Int) -> Surface {
   var rng = random.new(seed)
-  Texture { pits: noise(edit rng, 80), blotches: noise(edit rng, 12) }
+  pits = noise(edit rng, 80)
+  blotches = noise(edit rng, 12)
+  tint = color_of(slip)
+  Surface {
+    pits: pits.map(pit => byte(255.0 * pit)),
+    roughness: List.filled_by(
+      tile * tile,
+      i => byte((0.6 * pits[i] + 0.4 * blotches[i]) * (roughnesses - 1)),
+    ),
+    waver: blotches.map(blotch => byte(blotch * 2.0 * columns_per_strip)),
+    shades: List.filled_by((2 * glossy + 1) * roughnesses, i => {
+      glaze_shade(tint, F64(i / roughnesses) / glossy, F64(i % roughnesses) / roughnesses)
+    }),
+    run_shades: List.filled_by(rows, row => {
+      tint.mixed(running_glass, max(0.4, 0.95 - F64(row) / rows)).shade(1.0, 0.8)
+    }),
+  }
+}
+
+fn glaze_shade(tint: Color, wetness: F64, roughness: F64) -> Shade {
+  cover = ((wetness * 1.2 - roughness) * 4.0).clamp(0.0, 1.0)
+  mottle = mix(0.94 + 0.1 * roughness, 1.12 + 0.5 * roughness - 0.25 * wetness, cover)
+  clay.mixed(toasted_clay, min(1.0, wetness * 2.5)).mixed(tint, cover).shade(mottle, cover)
+}
+
+fn Color.shade(self, brightness: F64, sheen: F64) -> Shade {
+  Shade {
+    red: byte(@red * brightness),
+    green: byte(@green * brightness),
+    blue: byte(@blue * brightness),
+    sheen: byte(255.0 * sheen),
+  }
 }
 
 fn noise(edit rng: Rng, cells: Int) -> List<F64> {
@@ -47,7 +96,7 @@ fn noise(edit rng: Rng, cells: Int) -> List<F64> {
 
 fn mix(from: F64, to: F64, share: F64) -> F64 { from + (to - from) * share }
 
-inline fn Color.mixed(self, other: Color, share: F64) -> Color {
+fn Color.mixed(self, other: Color, share: F64) -> Color {
   Color {
     red: mix(@red, other.red, share),
     green: mix(@green, other.green, share),
@@ -55,8 +104,8 @@ inline fn Color.mixed(self, other: Color, share: F64) -> Color {
   }
 }
 
-// `wetness` is 1 or more for a gloss. Glass has run down the column as far as the level `run_to`.
-data Column { wetness: F64, run_to: F64 }
+// Glass has run down the column as far as the row `run_to`.
+data Column { wetness: u8, run_to: u8 }
 
 // It jumps at each change of finish, so that a pot looks as it's graded.
 fn wetness_of(grains: Grains) -> F64 {
@@ -75,7 +124,7 @@ fn column_of(glaze: Coat, column: Int) -> Column {
     wetness_of(glaze[(before + 1) % strip_count]),
     F64(past_middle % columns_per_strip) / columns_per_strip,
   )
-  Column { wetness, run_to: run_level(glaze, column) }
+  Column { wetness: byte(wetness * glossy), run_to: byte(run_level(glaze, column) * rows) }
 }
 
 // Each strip that drips has one run down its middle, which hangs from a scalloped curtain.
@@ -91,50 +140,36 @@ fn run_level(glaze: Coat, column: Int) -> F64 {
   }
 }
 
-// Fills in four bytes for each dot. `turn` is how many columns the pot has been turned by.
-pub fn paint(edit pixels: [u8], dots: [Dot], texture: Texture, slip: Slip, glaze: Coat, turn: Int) {
+// Fills in four bytes for each pixel of the pot. `turn` is how many columns it has been turned by.
+pub fn Surface.paint(self, edit pixels: [u8], shape: Shape, glaze: Coat, turn: u16) {
   around = List.filled_by(columns, column => column_of(glaze, column))
-  tint = color_of(slip)
-  for dot in dots {
-    if dot.level == lathe.inside {
-      put(edit pixels, dot.pixel, clay, dot.light, 0.0)
+  unglazed = clay.shade(1.0, 0.0)
+  for pixel, row in shape.rows {
+    if row == lathe.outside { continue }
+    if row == lathe.inside {
+      put(edit pixels, shape, pixel, unglazed, 0)
       continue
     }
 
-    index = (dot.column + turn) % columns
-    spot = (dot.level * (tile - 1)).to_int_clamped(0, tile - 1) * tile + index % tile
-    blotch = texture.blotches[spot]
-
-    // The edge of a glaze wavers by up to a strip, as if a flame had licked it.
-    waver = ((blotch - 0.5) * 2.0 * columns_per_strip).to_int_clamped(-columns, columns)
-    column = Column {
-      ..around[index],
-      wetness: around[(index + waver + columns) % columns].wetness,
+    column = (Int(shape.columns[pixel]) + turn) % columns
+    spot = Int(row) * tile + column % tile
+    if row > around[column].run_to {
+      put(edit pixels, shape, pixel, @run_shades[row - around[column].run_to], 128)
+    } else {
+      wetness = around[(column + columns - columns_per_strip + @waver[spot]) % columns].wetness
+      shade = @shades[Int(wetness) * roughnesses + @roughness[spot]]
+      put(edit pixels, shape, pixel, shade, @pits[spot])
     }
-
-    paint_dot(edit pixels, dot, column, tint, texture.pits[spot], blotch)
   }
 }
 
-fn paint_dot(edit pixels: [u8], dot: Dot, column: Column, tint: Color, pit: F64, blotch: F64) {
-  if dot.level > column.run_to {
-    bead = 1.0 - min(1.0, (dot.level - column.run_to) * 1.6)
-    glass = tint.mixed(running_glass, 0.45 + 0.5 * bead)
-    put(edit pixels, dot.pixel, glass, dot.light, 190.0 * dot.glare)
-    return
-  }
-
-  cover = ((column.wetness * 1.2 - 0.6 * pit - 0.4 * blotch) * 4.0).clamp(0.0, 1.0)
-  color = clay.mixed(toasted_clay, min(1.0, column.wetness * 2.5)).mixed(tint, cover)
-  mottle =
-    mix(0.94 + 0.06 * pit + 0.04 * blotch, 1.12 + 0.25 * (pit + blotch - column.wetness), cover)
-  glint = (dot.glare * (0.6 + 1.6 * pit) - 0.55).clamp(0.0, 0.8)
-  put(edit pixels, dot.pixel, color, dot.light * mottle, cover * (210.0 * glint + 55.0 * dot.glare))
-}
-
-inline fn put(edit pixels: [u8], pixel: Int, color: Color, light: F64, shine: F64) {
-  pixels[4 * pixel] = u8((color.red * light + shine).to_int_clamped(0, 255))
-  pixels[4 * pixel + 1] = u8((color.green * light + shine).to_int_clamped(0, 255))
-  pixels[4 * pixel + 2] = u8((color.blue * light + shine).to_int_clamped(0, 255))
+// The pits break a highlight up into glints.
+inline fn put(edit pixels: [u8], shape: Shape, pixel: Size, shade: Shade, pit: u8) {
+  (light, glare) = (Int(shape.lights[pixel]), Int(shape.glares[pixel]))
+  glint = (glare * (96 + Int(pit)) / 194 - 115).clamp(0, 170)
+  shine = (glint + glare / 5) * shade.sheen / 256
+  pixels[4 * pixel] = u8(min(255, light * shade.red / 128 + shine))
+  pixels[4 * pixel + 1] = u8(min(255, light * shade.green / 128 + shine))
+  pixels[4 * pixel + 2] = u8(min(255, light * shade.blue / 128 + shine))
   pixels[4 * pixel + 3] = 255
 }

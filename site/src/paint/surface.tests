@@ -1,17 +1,17 @@
 import ../rules/setting { Form }
 
 // The colors of a cobalt jar, seen from the side, that has glaze on strips `from..to`.
-fn colors(from: Int, to: Int, grains: Grains, turn: Int = 0) -> List<(Int, Color)> {
+fn colors(from: Int, to: Int, grains: Grains, turn: u16 = 0) -> List<(Int, Color)> {
   var glaze = coat.bare_coat()
   for strip in from..to { glaze[strip] = grains }
 
   shape = lathe.shape_of(:jar, 40.0, 0.2)
   var pixels = List.filled(4 * shape.width * shape.height, u8(0))
-  paint(edit pixels, shape.dots, Texture(1), :cobalt, glaze, turn)
-  shape.dots.filter(dot => 0.1 < dot.level < 0.8).map(dot => {
-    at = 4 * dot.pixel
+  Surface(:cobalt, 1).paint(edit pixels, shape, glaze, turn)
+  List.filled_by(shape.rows.size, i => i).filter(i => 24 < shape.rows[i] < 192).map(pixel => {
+    at = 4 * pixel
     color = Color { red: F64(pixels[at]), green: F64(pixels[at + 1]), blue: F64(pixels[at + 2]) }
-    (dot.pixel % shape.width - shape.width / 2, color)
+    (pixel % shape.width - shape.width / 2, color)
   })
 }
 
@@ -41,7 +41,9 @@ test "only glaze that drips has green runs" {
   expect has_runs == (grains == 72_000)
 }
 
-test "every form fits its picture, at any tilt" (form: Form) {
+test "every form fits its picture and shows its lip and mouth, from above or from the side" (
+  form: Form,
+) {
   shape = lathe.shape_of(form, 30.0, each(0.2, 0.8))
-  expect shape.dots.all(dot => 0 <= dot.pixel < shape.width * shape.height)
+  expect shape.rows.has(rows - 1) and shape.rows.has(lathe.inside)
 }

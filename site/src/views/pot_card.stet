@@ -27,6 +27,15 @@ pub view PotCard(pot: Pot, order: Order, glaze: Coat, score: Score) {
   </li>
 }
 
+// Every pixel of a pot is painted in every frame, so a small card gets few. Returns the zoom.
+fn fit_to_screen(canvas: HTMLCanvasElement) -> F64 {
+  sharpness = window.device_pixel_ratio.clamp(1.5, 2.0)
+  width = (F64(canvas.client_width) * sharpness).to_int_clamped(200, 500)
+  canvas.width = width
+  canvas.height = width * stand.height / stand.width
+  F64(width) / stand.width
+}
+
 // The pot turns by itself, unless it's being held.
 view TurningPot(pot: Pot, order: Order, glaze: Coat) {
   var turn = 0.0
@@ -34,7 +43,7 @@ view TurningPot(pot: Pot, order: Order, glaze: Coat) {
 
   fn animate(canvas: HTMLCanvasElement) {
     pen = canvas.get_context("2d") else return
-    var display = Stand(pot, order, glaze)
+    var display = Stand(pot, order, glaze, fit_to_screen(canvas))
     display.paint(pen, @turn)
     var last_frame = await Window.next_frame()
     loop {
