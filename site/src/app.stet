@@ -1,6 +1,8 @@
+import icons { Icon }
 import widgets/shortcuts
 
 import ./play
+import ./sounds
 import ./views/firing_screen { FiringScreen }
 import ./views/kiln_picker { KilnPicker }
 import ./views/results_screen { ResultsScreen }
@@ -38,7 +40,21 @@ view Page() {
     <header>
       <h1>"Salt in the Kiln"</h1>
       <KilnPicker/>
+      <SoundButton/>
     </header>
     if play.is_open { <ResultsScreen/> } else { <FiringScreen key={play.current.number}/> }
   </div>
+}
+
+view SoundButton() {
+  <button
+    class="ghost icon"
+    aria-label={if sounds.is_on { "Turn sound off" } else { "Turn sound on" }}
+    on.click={
+      sounds.toggle()
+      play.ready_to_throw()
+    }
+  >
+    <Icon name={if sounds.is_on { icons.volume_2 } else { icons.volume_x }}/>
+  </button>
 }

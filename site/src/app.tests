@@ -52,3 +52,12 @@ test "an interrupted touch and a right click throw nothing" {
   tab.right_click(css("#kiln"))
   expect scoops_left(tab) == "3 scoops left"
 }
+
+test "sound stays off after a reload, and space still throws after it's switched" {
+  tab = open_tab("/")
+  tab.click("Turn sound off")
+  tab.press("space")
+  expect scoops_left(tab) == "2 scoops left"
+  tab.reload()
+  expect tab.is_visible("Turn sound on")
+}

@@ -5,6 +5,7 @@ import ./records
 import ./rules/draft
 import ./rules/grading
 import ./rules/kiln { Kiln, KilnNumber }
+import ./sounds
 
 const tick_ms = 1000.0 / draft.ticks_per_second
 
@@ -23,13 +24,15 @@ pub live total = grading.mean(@scores)
 pub live can_open = not @firing.throws.is_empty() and @firing.airborne() == 0
 
 pub fn throw_salt() {
-  if not @is_open { _ = @firing.throw_scoop() }
+  if @is_open { return }
+  if @firing.throw_scoop() { sounds.crackle(@firing.tick) }
 }
 
 pub fn open_kiln() {
   if not @can_open { return }
   @is_open = true
   records.note(@current.number, @total)
+  sounds.ring(@scores)
 }
 
 pub fn start_over() {
