@@ -33,32 +33,11 @@ h1 {
   font-size: clamp(1.1rem, 4vw, 1.8rem);
 }
 
-.legend {
-  display: grid;
-  gap: 0.35rem;
+p,
+h1,
+h3 {
   margin: 0;
-  padding: 0;
-  color: #cdb9a5;
-  list-style: none;
 }
-
-.legend li {
-  display: flex;
-  align-items: baseline;
-  gap: 0.6rem;
-}
-
-.key {
-  flex: none;
-  width: 27px;
-  height: 6px;
-  border-radius: 3px;
-  translate: 0 -1px;
-}
-
-.key.wanted { background: #52e5d0; }
-.key.unwanted { background: radial-gradient(circle, #ff8d8d 2.5px, transparent 3px) 0 0 / 9px 6px; }
-.key.landing { background: linear-gradient(90deg, #fff6d640, #fff6d6, #fff6d640); }
 
 .finish-bare { background: #e2cbac; }
 .finish-thin { background: #c98d55; }

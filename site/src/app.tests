@@ -1,6 +1,6 @@
 import test_tabs { css, open_tab, wait }
 
-import ./helpers { scoops_left }
+import ./helpers { open_game, scoops_left }
 
 with test_tabs
 
@@ -60,4 +60,25 @@ test "sound stays off after a reload, and space still throws after it's switched
   expect scoops_left(tab) == "2 scoops left"
   tab.reload()
   expect tab.is_visible("Turn sound on")
+}
+
+test "on a phone, the kiln and its button are in view together, and nothing spills over" {
+  set_time_limit(120s)
+  (width, height) = each((320, 568), (740, 360))
+  tab = open_game("/?kiln=7")
+  tab.resize(width, height)
+  for target in [css("#kiln"), css("#throw")] {
+    box = tab.bounding_box(target)
+    expect box.y >= 0.0 and box.y + box.height <= F64(height)
+  }
+
+  expect not tab.overflows_horizontally(css("html"))
+  for _ in 0..6 { tab.click("Throw salt") }
+  wait(8s)
+  expect tab.count(css(".grade")) == 7 and not tab.overflows_horizontally(css("html"))
+}
+
+test "the page survives random use" {
+  set_time_limit(5m)
+  open_game().run_random_steps(40)
 }

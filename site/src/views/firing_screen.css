@@ -1,6 +1,6 @@
 main {
   display: grid;
-  grid-template-columns: minmax(0, 1fr) 19.5rem;
+  grid-template-columns: minmax(0, 1fr) min(19.5rem, 45%);
   align-items: center;
   gap: 0.5rem 2rem;
 }
@@ -14,6 +14,33 @@ aside {
   color: #e9d5bd;
   font: 1.15rem / 1.35 var(--font-heading);
 }
+
+.legend {
+  display: grid;
+  gap: 0.35rem;
+  margin: 0;
+  padding: 0;
+  color: #cdb9a5;
+  list-style: none;
+}
+
+.legend li {
+  display: flex;
+  align-items: baseline;
+  gap: 0.6rem;
+}
+
+.key {
+  flex: none;
+  width: 27px;
+  height: 6px;
+  border-radius: 3px;
+  translate: 0 -1px;
+}
+
+.key.wanted { background: #52e5d0; }
+.key.unwanted { background: radial-gradient(circle, #ff8d8d 2.5px, transparent 3px) 0 0 / 9px 6px; }
+.key.landing { background: linear-gradient(90deg, #fff6d640, #fff6d6, #fff6d640); }
 
 .salt {
   display: grid;
@@ -62,6 +89,9 @@ aside {
     align-content: start;
   }
 
+  aside { gap: 0.75rem; }
+  .lead { font-size: 0.95rem; }
+  .legend { gap: 0; }
   .salt { order: -1; }
 }
 

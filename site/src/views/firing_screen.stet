@@ -10,7 +10,7 @@ pub view FiringScreen() {
     <aside>
       <p class="lead">
         "Salt turns to vapor in the fire, and glazes the clay that it touches. "
-        "Watch the damper swing, and pick your moment."
+        "The swinging damper steers it, so pick your moment."
       </p>
       <ul class="legend">
         <li><span class="key wanted"></span>"Glaze this side. Too much will drip."</li>

@@ -33,6 +33,11 @@ pub view KilnPicture() {
       aria-hidden="true"
       on.mount={if element.get_context("2d") is some(pen) { chamber.paint(pen) }}
     ></canvas>
-    <canvas id="kiln" role="img" aria-label="The kiln" on.mount={await animate(element)}></canvas>
+    <canvas
+      id="kiln"
+      role="img"
+      aria-label="A kiln with {play.current.pots.size} pots, seen from above"
+      on.mount={await animate(element)}
+    ></canvas>
   </div>
 }

@@ -3,7 +3,7 @@ li {
   flex: 1 1 9rem;
   align-content: start;
   gap: 0.3rem;
-  max-width: min(17rem, 47%);
+  max-width: min(19rem, 47%, max(9rem, (100dvh - 25rem) / 1.2));
   text-align: center;
   animation: rise 0.8s ease-out;
 }
@@ -34,6 +34,7 @@ h3::first-letter { text-transform: uppercase; }
 
 .unrolled {
   display: flex;
+  gap: 1px;
   width: 88%;
   margin: 0.6rem auto 0.2rem;
 }
@@ -46,7 +47,7 @@ h3::first-letter { text-transform: uppercase; }
 
 .unrolled span::before {
   position: absolute;
-  inset: -7px 0 auto;
+  inset: -7px -1px auto;
   height: 4px;
   content: "";
 }

@@ -14,6 +14,11 @@ h2 {
   outline: none;
 }
 
+#summary {
+  margin-top: 0.4rem;
+  color: #cdb9a5;
+}
+
 .pots {
   display: flex;
   flex-wrap: wrap;

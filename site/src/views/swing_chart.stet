@@ -19,6 +19,7 @@ pub view SwingChart() {
     >
       <text x="0" y="15">"Left"</text>
       <text x="0" y="65">"Right"</text>
+      <text x="300" y="12" text-anchor="end">"The damper’s swing"</text>
       <polyline points={curve}/>
       if play.shows_hints {
         for i, tick in play.current.plan.throws key i {
