@@ -61,6 +61,7 @@ pub fn Firing.throw_scoop(edit self) -> Bool {
   }
 
   claim @coats == old @coats and @pots == old @pots
+  claim every i in 0..old @wisps.size { @wisps.get(i) == (old @wisps)[i] }
 
   if @scoops_left() == 0 { return false }
   @wisps.append(List.filled_by(wisps_per_scoop, number => Wisp(number)))

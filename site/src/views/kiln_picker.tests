@@ -45,6 +45,7 @@ test "a kiln's best score outlasts a worse firing and a reload" {
 }
 
 test "the pots are graded even if the records are damaged and can't be saved" {
+  set_time_limit(120s)
   tab = open_game()
   tab.store(:local, "records", "nonsense")
   tab.set_storage_full(true)

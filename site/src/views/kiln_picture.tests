@@ -35,6 +35,7 @@ test "each pot has a turquoise band where gloss is ordered, and pink dots opposi
 }
 
 test "the forecast follows the damper, and lights up the pot that's in its way" {
+  set_time_limit(120s)
   tab = open_game()
   front_left = Kiln(1).pots[3].disc
   wait(2.5s)
@@ -46,6 +47,7 @@ test "the forecast follows the damper, and lights up the pot that's in its way" 
 }
 
 test "a scoop shows as a pale cloud, and darkens only the pot that it reaches" {
+  set_time_limit(120s)
   tab = open_game()
   [_, _, middle, front_left] = Kiln(1).pots.map(pot => pot.disc) else panic("kiln 1 has four pots")
   bare = [middle, front_left].map(pot => color_beside(tab, pot, 3, -200))

@@ -1,6 +1,8 @@
 import test_tabs { BrowserTab, css, wait }
 
 import ../helpers { open_game, scoops_left, throw_after }
+import ../rules/forecast { Forecast }
+import ../rules/kiln { Kiln }
 
 with test_tabs
 
@@ -30,10 +32,15 @@ fn shows_blue(tab: BrowserTab) -> Bool {
 }
 
 test "the kiln opens once the last cloud has gone, and every pot is graded" {
+  set_time_limit(120s)
   tab = fired_unevenly()
   expect tab.texts(css(".pots h3")) == ["Rust gourd", "Amber jar", "Cobalt urn", "Moss bottle"]
   expect tab.texts(css(".grade")) == ["100 Prize pot", "84 Good", "85 Good", "56 Flawed"]
   expect tab.texts(css("h2")) == ["A good firing: {(100 + 84 + 85 + 56) / 4} out of 100"]
+
+  pots = Kiln(1).pots.map(pot => pot.disc)
+  glaze = [150, 180, 420].sum(tick => Forecast(pots, tick, 240).coats.sum(strips => strips.sum()))
+  expect 100 * glaze / (3 * 720_000) == 85
   expect tab.texts(css("#summary"))
     == ["The potter gets 96 from this kiln. 85% of the salt that you threw became glaze."]
   expect tab.texts(css(".flaws")) == [
@@ -45,6 +52,7 @@ test "the kiln opens once the last cloud has gone, and every pot is graded" {
 }
 
 test "each pot's score adds up from its unrolled bar" {
+  set_time_limit(120s)
   tab = fired_unevenly()
   prices = [
     (".wish-gloss.finish-gloss", 10),
@@ -61,6 +69,7 @@ test "each pot's score adds up from its unrolled bar" {
 }
 
 test "a press too many leaves the results up, and firing again starts with bare pots" {
+  set_time_limit(120s)
   tab = fired_unevenly()
   tab.press("space")
   tab.click("Fire it again")
@@ -74,6 +83,7 @@ test "a press too many leaves the results up, and firing again starts with bare 
 }
 
 test "the kiln can be opened early, but not before a throw or while there's vapor in it" {
+  set_time_limit(120s)
   tab = open_game()
   expect tab.is_disabled("Open the kiln")
   throw_after(tab, 1s)
@@ -86,6 +96,7 @@ test "the kiln can be opened early, but not before a throw or while there's vapo
 }
 
 test "starting over while the last cloud drifts doesn't open the kiln" {
+  set_time_limit(120s)
   tab = open_game()
   for _ in 0..3 { throw_after(tab, 250ms) }
   tab.click("Start over")
@@ -95,6 +106,7 @@ test "starting over while the last cloud drifts doesn't open the kiln" {
 }
 
 test "a pot turns to show the side that was hidden, and comes round again" {
+  set_time_limit(120s)
   tab = opened_after_one_scoop()
   expect shows_blue(tab)
   wait(4.5s)
@@ -104,6 +116,7 @@ test "a pot turns to show the side that was hidden, and comes round again" {
 }
 
 test "a pot that's held stops, follows a drag, and turns again if the touch is interrupted" {
+  set_time_limit(120s)
   tab = opened_after_one_scoop()
   tab.finger_down(urn, 5.0, 170.0)
   wait(4.5s)

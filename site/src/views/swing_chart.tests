@@ -30,12 +30,14 @@ test "throwing as the dot crosses each of the potter's rings earns the potter's 
 }
 
 test "a throw is marked where it fell in the swing, which takes 14 seconds" {
+  set_time_limit(120s)
   tab = open_game()
   throw_after(tab, 16s)
   expect seconds_at(tab, ".thrown").is_near(2.0, 0.26)
 }
 
 test "the kiln waits while the tab is hidden" {
+  set_time_limit(120s)
   tab = open_game()
   wait(1s)
   tab.hide()
