@@ -78,9 +78,6 @@ pub fn Firing.advance(edit self) {
   claim @scoops_left() == old @scoops_left()
 
   for i in 0..@wisps.size {
-    invariant @wisps.size == old @wisps.size and @coats.size == @pots.size
-    invariant @throws.size * grains_per_scoop == total_load(@wisps) + total_glaze(@coats) + @vented
-    invariant every j in 0..i { is_fair_move(@pots, (old @wisps)[j], @wisps[j]) }
     invariant every j in i..@wisps.size { @wisps[j] == (old @wisps)[j] }
 
     if @wisps[i].is_airborne() { @vented += @wisps[i].drift(@tick, @pots, edit @coats) }

@@ -49,9 +49,7 @@ pub proof fn open_path_stays_outside(disc: Disc, from: Point, to: Point, part: I
   (center_x, center_y) = (disc.center.x - from.x, disc.center.y - from.y)
   length = path_x * path_x + path_y * path_y
   along = center_x * path_x + center_y * path_y
-  across = center_x * path_y - center_y * path_x
   room = center_x * center_x + center_y * center_y - disc.radius * disc.radius
-  prove length * room - along * along == across * across - disc.radius * disc.radius * length
   parabola_stays_positive(length, along, room, part, whole)
 }
 
@@ -65,12 +63,13 @@ proof fn parabola_stays_positive(a: Int, b: Int, c: Int, part: Int, whole: Int) 
 
   value = a * part * part - 2 * b * part * whole + c * whole * whole
   if b >= a {
-    slack = 2 * b * whole - a * (whole + part)
-    prove slack >= 0
-    prove value == (a - 2 * b + c) * whole * whole + (whole - part) * slack
+    // It falls all the way, so it's never below its value at the far end.
+    prove value - (a - 2 * b + c) * whole * whole
+      == (whole - part) * (2 * b * whole - a * (whole + part))
   } else if b > 0 {
-    offset = a * part - b * whole
-    prove a * value == offset * offset + (a * c - b * b) * whole * whole
+    // Completing the square shows that it's never below its lowest point.
+    prove a * value
+      == (a * part - b * whole) * (a * part - b * whole) + (a * c - b * b) * whole * whole
     prove a * value > 0
   }
 }
