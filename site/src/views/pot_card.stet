@@ -1,4 +1,5 @@
 import browser
+import extra/gestures
 import math { tau }
 
 import ../paint/stand { Stand }
@@ -39,7 +40,7 @@ fn fit_to_screen(canvas: HTMLCanvasElement) -> F64 {
 // The pot turns by itself, unless it's being held.
 view TurningPot(pot: Pot, order: Order, glaze: Coat) {
   var turn = 0.0
-  var is_held = false
+  var pointers = gestures.Pointers()
 
   fn animate(canvas: HTMLCanvasElement) {
     pen = canvas.get_context("2d") else return
@@ -48,10 +49,14 @@ view TurningPot(pot: Pot, order: Order, glaze: Coat) {
     var last_frame = await Window.next_frame()
     loop {
       now = await Window.next_frame()
-      if not @is_held { @turn += (now - last_frame) / turn_ms * tau }
+      if @pointers.count() == 0 { @turn += (now - last_frame) / turn_ms * tau }
       last_frame = now
       display.paint(pen, @turn)
     }
+  }
+
+  fn drag(event: PointerEvent) {
+    if @pointers.move(event) is some(motion) { @turn += 3.0 * motion.dx / event.width }
   }
 
   <canvas
@@ -59,10 +64,10 @@ view TurningPot(pot: Pot, order: Order, glaze: Coat) {
     height={stand.height}
     role="img"
     aria-label="The {pot.name()}, turning on a stand"
-    on.pointerdown={@is_held = event.button == 0}
-    on.pointermove={if @is_held { @turn += 3.0 * event.dx / event.width }}
-    on.pointerup={@is_held = false}
-    on.pointercancel={@is_held = false}
+    on.pointerdown={@pointers.press(event)}
+    on.pointermove={drag(event)}
+    on.pointerup={@pointers.lift(event)}
+    on.pointercancel={@pointers.cancel(event)}
     on.mount={await animate(element)}
   ></canvas>
 }
