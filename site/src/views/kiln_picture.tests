@@ -59,3 +59,13 @@ test "a scoop shows as a pale cloud, and darkens only the pot that it reaches" {
   expect color_beside(tab, middle, 3, -200) == bare[0]
   expect color_beside(tab, front_left, 3, -200).g < bare[1].g - 30
 }
+
+test "the damper's blade points left, and then right" {
+  set_time_limit(120s)
+  iron = TestColor { r: 87, g: 80, b: 79, a: 255 }
+  tab = open_game()
+  wait(3.5s)
+  expect color_over(tab, -400.0, 5020.0) == iron and color_over(tab, 400.0, 5020.0) != iron
+  wait(7s)
+  expect color_over(tab, -400.0, 5020.0) != iron and color_over(tab, 400.0, 5020.0) == iron
+}

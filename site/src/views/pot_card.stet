@@ -1,6 +1,6 @@
 import browser
-import extra/gestures
 import math { tau }
+import extra/gestures
 
 import ../paint/stand { Stand }
 import ../rules/coat { Coat, strip_count }

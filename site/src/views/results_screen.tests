@@ -128,3 +128,15 @@ test "a pot that's held stops, follows a drag, and turns again if the touch is i
   wait(4.5s)
   expect shows_blue(tab)
 }
+
+test "the order's band turns with the glaze" {
+  set_time_limit(120s)
+  tab = opened_after_one_scoop()
+  zoom = tab.bounding_box(urn).width / 400.0
+
+  // After nearly a quarter of a turn, the gloss and its band are both at the right edge.
+  wait(2s)
+  glaze = tab.color_at(urn, 312.0 * zoom, 240.0 * zoom)
+  band = tab.color_at(urn, 352.0 * zoom, 376.0 * zoom)
+  expect glaze.b > glaze.r and band.g > band.r + 80
+}

@@ -56,3 +56,9 @@ test "hints stay for another try, but don't give the next kiln away" {
   tab.click("Kiln after")
   expect tab.count(css("circle.hint")) == 0 and not tab.is_checked(hints)
 }
+
+test "the dot is at the top, by the word Left, when the damper is hard left" {
+  tab = open_game()
+  wait(3.5s)
+  expect tab.attribute(css(".now"), "cy") == "11"
+}
