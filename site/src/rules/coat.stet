@@ -1,6 +1,8 @@
 // The glaze on one pot, which is measured in upright strips all the way around.
 import math { tau }
 
+import ./scorecard
+
 pub const strip_count = 30
 
 // Seen from above, strip 0 begins at three o'clock, and the rest follow clockwise. So strips 0 to
@@ -24,6 +26,8 @@ pub table Finish | label: Str {
 }
 
 pub fn finish_of(glaze: Grains) -> Finish {
+  claim result == [Finish.bare, :thin, :gloss, :drips][scorecard.column(glaze)]
+
   if glaze >= drips_from { return :drips }
   if glaze >= gloss_from { return :gloss }
   if glaze >= thin_from { :thin } else { :bare }

@@ -1,5 +1,6 @@
 // What was ordered for a pot, and how well its coat meets that.
 import ./coat { Coat, Finish, Grains, Strip, finish_of, strip_count }
+import ./scorecard
 
 // An order asks for gloss on one third of a pot, starting at `first_strip`, and for bare clay on
 // the third that's opposite.
@@ -8,6 +9,9 @@ pub data Order { first_strip: Strip }
 pub type Wish = gloss | bare | either
 
 pub fn Order.wish_for(self, strip: Strip) -> Wish {
+  claim (result == :gloss) == scorecard.is_under_band(@first_strip, strip)
+  claim (result == :bare) == scorecard.is_under_dots(@first_strip, strip)
+
   match (strip - @first_strip).floor_mod(strip_count) {
     0..=9 => :gloss
     15..=24 => :bare
@@ -27,31 +31,19 @@ table points_for(wish: Wish, finish: Finish) -> Int {
 }
 
 fn strip_points(order: Order, glaze: Coat, strip: Strip) -> Int {
+  claim result == scorecard.points(order.first_strip, strip, glaze[strip])
+
   points_for(order.wish_for(strip), finish_of(glaze[strip]))
-}
-
-spec fn points_up_to(order: Order, glaze: Coat, count: Int) -> Int {
-  if count <= 0 or count > strip_count { return 0 }
-  points_up_to(order, glaze, count - 1) + strip_points(order, glaze, count - 1)
-}
-
-spec fn is_as_ordered(order: Order, glaze: Coat, strip: Strip) -> Bool {
-  finish = finish_of(glaze[strip])
-  match order.wish_for(strip) {
-    :gloss => finish == :gloss
-    :bare => finish == :bare
-    :either => finish != :drips
-  }
 }
 
 pub type Score = Int where 0 <= it <= 100
 
 pub fn score(order: Order, glaze: Coat) -> Score {
   // Every strip counts, whichever way it faces.
-  claim result == max(0, points_up_to(order, glaze, strip_count))
+  claim result == max(0, scorecard.total(order.first_strip, glaze, 30))
 
   // No flaw can hide at the back, and a pot that has none gets full marks.
-  claim (result == 100) == (every strip in 0..strip_count { is_as_ordered(order, glaze, strip) })
+  claim (result == 100) == scorecard.is_as_ordered(order.first_strip, glaze)
 
   // Doing nothing earns nothing.
   claim if glaze.all(grains => grains == 0) { result == 0 }
@@ -86,6 +78,8 @@ claim every wish: Wish {
 }
 
 pub fn flaws(order: Order, glaze: Coat) -> List<Flaw> {
+  claim result.is_empty() == scorecard.is_as_ordered(order.first_strip, glaze)
+
   strips = List.filled_by(strip_count, strip => (order.wish_for(strip), finish_of(glaze[strip])))
   Flaw.all.filter(flaw => strips.any(((wish, finish)) => is_flaw(flaw, wish, finish)))
 }
@@ -104,9 +98,17 @@ pub table grade_of(points: Score) -> Grade {
   else     => :spoiled
 }
 
+claim every points: Score {
+  (grade_of(points) == :spoiled) == (points < 40)
+    and (grade_of(points) == :good) == (70 <= points < 90)
+    and (grade_of(points) == :prize) == (points >= 90)
+}
+
 // A firing's score is the mean of its pots', rounded down, so that 100 means every pot is perfect.
 pub fn mean(scores: [Score]) -> Score {
   require scores.size > 0
+  claim result * scores.size <= scores.sum() < (result + 1) * scores.size
+  claim (result == 100) == scores.all(points => points == 100)
 
   scores.sum() / scores.size
 }
