@@ -45,3 +45,16 @@ test "no wisp is ever inside a pot, and a strip gains glaze only from a wisp bes
     }
   }
 }
+
+// Shared links and saved best scores name a kiln only by its number.
+test "a kiln's number still gives the pots, orders and glaze that it always has" {
+  (number, expected) = each((1, 322674883), (4, 355624506), (6, 180744694), (12, 785791828))
+  kiln = Kiln(number)
+  facts = kiln.pots.flat_map(pot => [Int(pot.disc.center.x), pot.disc.center.y, pot.disc.radius])
+    + kiln.plan.orders.map(order => Int(order.first_strip))
+    + fired_with(kiln, kiln.plan.throws).coats.flat_map(glaze => glaze.map(grains => Int(grains)))
+  var checksum = 0
+  for fact in facts { checksum = (checksum * 31 + fact).floor_mod(1_000_000_007) }
+
+  expect checksum == expected
+}
