@@ -18,10 +18,16 @@ pub type Firing {
   claim @throws.size <= @scoops
   // Every grain that was thrown is in the air, on a pot or out of the kiln.
   claim @throws.size * grains_per_scoop == total_load(@wisps) + total_glaze(@coats) + @vented
+  // No pot stands on the firebox or crowds another, and no vapor is ever inside one.
+  claim vapor.has_room(@pots)
+  claim every wisp in @wisps { vapor.is_outside(@pots, wisp.at) }
 
 spec fn total_load(wisps: [Wisp]) -> Int { wisps.sum(wisp => wisp.load) }
 
 pub fn Firing.new(take pots: List<Disc>, scoops: Size) -> Firing {
+  require vapor.has_room(pots)
+  proved require vapor.has_room(pots)
+  claim result.pots == pots
   claim result.scoops_left() == scoops and result.glaze() == 0
 
   Firing { coats: List.filled(pots.size, coat.bare_coat()), pots, scoops }
@@ -64,13 +70,18 @@ pub fn Firing.throw_scoop(edit self) -> Bool {
   claim every i in 0..old @wisps.size { @wisps.get(i) == (old @wisps)[i] }
 
   if @scoops_left() == 0 { return false }
-  @wisps.append(List.filled_by(wisps_per_scoop, number => Wisp(number)))
+  cloud = List.filled_by(wisps_per_scoop, number => Wisp(number))
+  prove every wisp in cloud { vapor.is_outside(@pots, wisp.at) } by {
+    vapor.fire_is_outside(@pots, wisp.at)
+  }
+
+  @wisps.append(cloud)
   @throws.push(@tick)
   true
 }
 
 pub fn Firing.advance(edit self) {
-  // Vapor never passes through a pot. A wisp either stays put, or takes a path that touches none.
+  // Vapor never passes through a pot. No wisp's path touches one, even if the wisp stays put.
   claim @pots == old @pots and @wisps.size == old @wisps.size
   claim every i in 0..@wisps.size { is_fair_move(@pots, (old @wisps)[i], @wisps[i]) }
 
@@ -87,5 +98,5 @@ pub fn Firing.advance(edit self) {
 }
 
 spec fn is_fair_move(pots: [Disc], before: Wisp, after: Wisp) -> Bool {
-  after.at == before.at or pots.all(pot => not pot.blocks(before.at, after.at))
+  pots.all(pot => not pot.blocks(before.at, after.at))
 }

@@ -43,3 +43,11 @@ test "a scoop that goes left leaves a pot on the right untouched" {
   firing = after_one_scoop([pot_at(-3200, 1200), pot_at(3200, 1200)], 150)
   expect firing.coats[0].sum() > 100_000 and firing.coats[1].sum() == 0
 }
+
+test "there's no room for a pot by the firebox, or for two that one wisp could reach" {
+  expect not vapor.has_room([pot_at(0, 4400)])
+  expect not vapor.has_room([pot_at(0, 3031)]) and vapor.has_room([pot_at(0, 3030)])
+  expect not vapor.has_room([pot_at(0, 0), pot_at(0, 0)])
+  expect not vapor.has_room([pot_at(0, 0), pot_at(-3000, 0), pot_at(1899, 0)])
+  expect vapor.has_room([pot_at(0, 0), pot_at(-3000, 0), pot_at(1900, 0)])
+}

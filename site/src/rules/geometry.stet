@@ -19,6 +19,11 @@ pub fn Disc.covers(self, point: Point) -> Bool {
   point.squared_distance(@center) <= @radius * @radius
 }
 
+pub fn are_apart(a: Disc, b: Disc, gap: Radius) -> Bool {
+  least = a.radius + b.radius + gap
+  a.center.squared_distance(b.center) >= least * least
+}
+
 // Whether the straight path between two points touches the disc anywhere.
 pub fn Disc.blocks(self, from: Point, to: Point) -> Bool {
   if @covers(from) or @covers(to) { return true }
@@ -72,4 +77,36 @@ proof fn parabola_stays_positive(a: Int, b: Int, c: Int, part: Int, whole: Int) 
       == (a * part - b * whole) * (a * part - b * whole) + (a * c - b * b) * whole * whole
     prove a * value > 0
   }
+}
+
+// A point that's near one of two distant places is far from the other.
+pub proof fn triangle_inequality(a: Point, b: Point, point: Point, near: Int, far: Int) {
+  require near >= 0 and far >= 0
+  require a.squared_distance(b) >= (near + far) * (near + far)
+  require point.squared_distance(a) <= near * near
+  claim point.squared_distance(b) >= far * far
+
+  sum_is_short(point.x - a.x, point.y - a.y, b.x - point.x, b.y - point.y, near, far)
+}
+
+// Two arrows that are laid end to end reach no further than their lengths added up.
+proof fn sum_is_short(x: Int, y: Int, u: Int, v: Int, first: Int, second: Int) {
+  require first >= 0 and second >= 0 and x * x + y * y <= first * first
+  claim if u * u + v * v < second * second {
+    (x + u) * (x + u) + (y + v) * (y + v) < (first + second) * (first + second)
+  }
+
+  if u * u + v * v < second * second {
+    (dot, cross) = (x * u + y * v, x * v - y * u)
+
+    // By Lagrange's identity, the dot product is at most the product of the lengths.
+    prove dot * dot + cross * cross == (x * x + y * y) * (u * u + v * v)
+    product_grows(x * x + y * y, u * u + v * v, first * first, second * second)
+    leg_is_short(dot, cross, first * second)
+  }
+}
+
+proof fn leg_is_short(leg: Int, other_leg: Int, limit: Int) {
+  require limit >= 0 and leg * leg + other_leg * other_leg <= limit * limit
+  claim leg <= limit
 }

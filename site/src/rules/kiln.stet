@@ -5,10 +5,16 @@ import ./firing { Firing }
 import ./grading { Score }
 import ./potter { Plan }
 import ./setting { Pot, PotCount }
+import ./vapor
 
 pub type KilnNumber = Int where 1 <= it <= 999_999
 
-pub data Kiln { number: KilnNumber, pots: List<Pot>, plan: Plan }
+pub type Kiln {
+  pub readonly number: KilnNumber,
+  pub readonly pots: List<Pot>,
+  pub readonly plan: Plan,
+}
+  claim vapor.has_room(@pots.map(pot => pot.disc))
 
 // This seed gives a first kiln that shows each kind of route. Changing it changes every kiln.
 const series = 2

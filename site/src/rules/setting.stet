@@ -2,7 +2,7 @@
 import random { Rng }
 
 import ./draft
-import ./geometry { Disc, Point, kiln_radius }
+import ./geometry { Disc, Point, are_apart, kiln_radius }
 import ./vapor
 import ./vector
 
@@ -25,6 +25,8 @@ const flue_gap = 450
 const firebox_gap = 1000
 
 pub fn arrange(edit rng: Rng, count: PotCount) -> List<Pot> {
+  claim result.size == count and vapor.has_room(result.map(pot => pot.disc))
+
   forms = rng.sample(Form.all, count)
   slips = rng.sample(Slip.all, Slip.all.size)
   discs = scatter(edit rng, count)
@@ -33,6 +35,8 @@ pub fn arrange(edit rng: Rng, count: PotCount) -> List<Pot> {
 
 // The discs are in order from the back of the kiln to the front.
 fn scatter(edit rng: Rng, count: PotCount) -> List<Disc> {
+  claim result.size == count and vapor.has_room(result)
+
   var discs = List<Disc>(), tries = 0
   while discs.size < count {
     center = Point { x: rng.between(-4000, 4000), y: rng.between(-4000, 4000) }
@@ -52,8 +56,4 @@ fn fits(disc: Disc, others: [Disc]) -> Bool {
     and are_apart(disc, draft.flue, flue_gap)
     and are_apart(disc, draft.firebox, firebox_gap)
     and others.all(other => are_apart(disc, other, pot_gap))
-}
-
-fn are_apart(a: Disc, b: Disc, gap: Int) -> Bool {
-  a.center.squared_distance(b.center) >= (a.radius + b.radius + gap).pow(2)
 }

@@ -1,7 +1,7 @@
 // A cloud of vapor is many wisps. Each one drifts by itself, and coats the pots that it brushes.
 import ./coat { Coat, Grains, Strip }
 import ./draft
-import ./geometry { Disc, Point }
+import ./geometry { Disc, Point, are_apart }
 import ./vector
 
 pub const wisps_per_scoop = 240
@@ -14,17 +14,52 @@ pub const reach = 350
 // A wisp that hasn't found the flue after this many ticks leaks out through the roof.
 pub const lifetime = 400
 
+pub type WispNumber = Int where 0 <= it < wisps_per_scoop
+
+// The draft works these out in floating point, so the build checks that each is in the firebox.
+type Source = Point where draft.firebox.covers(it)
+const sources: List<Source> = List.filled_by(wisps_per_scoop, number => draft.source(number))
+
+// Whether the pots stand clear of the fire, and so far apart that no wisp can reach two at once.
+pub fn has_room(pots: [Disc]) -> Bool {
+  every i, pot in pots {
+    are_apart(pot, draft.firebox, reach)
+      and (every j, other in pots { i == j or are_apart(pot, other, 2 * reach) })
+  }
+}
+
+pub spec fn is_outside(pots: [Disc], at: Point) -> Bool {
+  every pot in pots { not pot.covers(at) }
+}
+
+pub proof fn fire_is_outside(pots: [Disc], at: Point) {
+  require has_room(pots) and draft.firebox.covers(at)
+  claim is_outside(pots, at)
+
+  prove every pot in pots { not pot.covers(at) } by {
+    geometry.triangle_inequality(
+      draft.firebox.center,
+      pot.center,
+      at,
+      draft.firebox.radius,
+      pot.radius + reach,
+    )
+  }
+}
+
 // `last_at` is where it was a tick ago.
 pub data Wisp {
-  number: Int,
+  number: WispNumber,
   at: Point,
   last_at: Point,
   load: Grains = grains_per_wisp,
   age: Int = 0,
 }
 
-pub fn Wisp.new(number: Int) -> Wisp {
-  at = draft.source(number)
+pub fn Wisp.new(number: WispNumber) -> Wisp {
+  claim draft.firebox.covers(result.at)
+
+  at = sources[number]
   Wisp { number, at, last_at: at }
 }
 
@@ -40,6 +75,7 @@ pub fn Wisp.drift(edit self, tick: Int, pots: [Disc], edit coats: List<Coat>) ->
   require coats.size == pots.size
   claim coats.size == pots.size
   claim @at == old @at or pots.all(pot => not pot.blocks(old @at, @at))
+  claim if is_outside(pots, old @at) { is_outside(pots, @at) }
   claim @load + total_glaze(coats) + result == old @load + total_glaze(old coats)
   claim @load <= old @load
 
