@@ -1,6 +1,7 @@
 // The glaze on one pot, which is measured in upright strips all the way around.
 import math { tau }
 
+import ./contact
 import ./scorecard
 
 pub const strip_count = 30
@@ -39,10 +40,35 @@ pub fn bare_coat() -> Coat {
   List.filled(strip_count, 0)
 }
 
-// The strip that faces the direction (x, y).
+const front_strips = strip_count / 2
+
+// The direction in which each strip at the front begins, in ten-billionths.
+const edge_xs: List<Int> = List.filled_by(front_strips, strip => scaled(strip_angle(strip).cos()))
+const edge_ys: List<Int> = List.filled_by(front_strips, strip => scaled(strip_angle(strip).sin()))
+
+fn scaled(part: F64) -> Int { (part * 1e10).round().to_int_clamped() }
+
+// The strip that faces the direction (x, y). It's found in whole numbers, since a proof can't
+// follow an arctangent.
 pub fn strip_facing(x: Int, y: Int) -> Strip {
-  turns = F64(y).atan2(F64(x)) / tau
-  (turns * strip_count).floor().to_int_clamped().floor_mod(strip_count)
+  claim if x != 0 or y != 0 { contact.faces(result, x, y) }
+
+  if y > 0 or (y == 0 and x >= 0) {
+    front_strip_facing(x, y)
+  } else {
+    front_strips + front_strip_facing(-x, -y)
+  }
+}
+
+fn front_strip_facing(x: Int, y: Int) -> Int {
+  claim 0 <= result < front_strips
+  claim result == 0 or edge_xs[result] * y > edge_ys[result] * x
+  claim result == front_strips - 1 or edge_xs[result + 1] * y <= edge_ys[result + 1] * x
+
+  var next = 1
+  while next < front_strips and edge_xs[next] * y > edge_ys[next] * x { next += 1 }
+
+  next - 1
 }
 
 // The angle at which a strip begins, in radians.

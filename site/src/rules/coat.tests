@@ -11,3 +11,12 @@ test "strips run clockwise from three o'clock" {
   expect strip_facing(0, -100) == 22
   expect strip_facing(100, -1) == 29
 }
+
+test "the strip is the one that an arctangent gives, wherever a wisp can touch a pot" {
+  for x in -1050..=1050 {
+    for y in -1050..=1050 {
+      turns = F64(y).atan2(F64(x)) / tau
+      expect strip_facing(x, y) == (turns * 30.0).floor().to_int_clamped().floor_mod(30)
+    }
+  }
+}

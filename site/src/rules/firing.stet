@@ -1,5 +1,6 @@
 // One firing of a kiln. Only the functions here can change one, and they keep the game's rules.
 import ./coat { Coat, Grains }
+import ./contact
 import ./geometry { Disc }
 import ./vapor { Wisp, grains_per_scoop, total_glaze, wisps_per_scoop }
 
@@ -21,6 +22,12 @@ pub type Firing {
   // No pot stands on the firebox or crowds another, and no vapor is ever inside one.
   claim vapor.has_room(@pots)
   claim every wisp in @wisps { vapor.is_outside(@pots, wisp.at) }
+  // Glaze never leaves a strip.
+  claim every method {
+    @pots == old @pots and every index in 0..@coats.size {
+      every strip in 0..coat.strip_count { @coats[index][strip] >= (old @coats)[index][strip] }
+    }
+  }
 
 spec fn total_load(wisps: [Wisp]) -> Int { wisps.sum(wisp => wisp.load) }
 
@@ -85,11 +92,15 @@ pub fn Firing.advance(edit self) {
   claim @pots == old @pots and @wisps.size == old @wisps.size
   claim every i in 0..@wisps.size { is_fair_move(@pots, (old @wisps)[i], @wisps[i]) }
 
+  // A strip gains glaze only from a wisp that's beside it, and that thins as it gives it.
+  claim is_fair_glazing(@pots, old @coats, @coats, old @wisps, @wisps, @wisps.size)
+
   // Waiting costs no salt.
   claim @scoops_left() == old @scoops_left()
 
   for i in 0..@wisps.size {
     invariant every j in i..@wisps.size { @wisps[j] == (old @wisps)[j] }
+    invariant is_fair_glazing(@pots, old @coats, @coats, old @wisps, @wisps, i)
 
     if @wisps[i].is_airborne() { @vented += @wisps[i].drift(@tick, @pots, edit @coats) }
   }
@@ -99,4 +110,26 @@ pub fn Firing.advance(edit self) {
 
 spec fn is_fair_move(pots: [Disc], before: Wisp, after: Wisp) -> Bool {
   pots.all(pot => not pot.blocks(before.at, after.at))
+}
+
+spec fn is_fair_glazing(
+  pots: [Disc],
+  old_coats: [Coat],
+  coats: [Coat],
+  old_wisps: [Wisp],
+  wisps: [Wisp],
+  done: Int,
+) -> Bool {
+  old_coats.size == pots.size
+    and coats.size == pots.size
+    and done <= wisps.size
+    and done <= old_wisps.size
+    and every index in 0..pots.size {
+      every strip in 0..coat.strip_count {
+        coats[index][strip] == old_coats[index][strip]
+          or (coats[index][strip] > old_coats[index][strip] and any i in 0..done {
+            wisps[i].load < old_wisps[i].load and contact.is_beside(pots, index, strip, wisps[i].at)
+          })
+      }
+    }
 }

@@ -16,6 +16,8 @@ const rehearsal_wisps = 24
 pub data Plan { throws: List<Int>, orders: List<Order>, scores: List<Score> }
 
 pub fn plan(pots: [Disc], scoops: Int) -> Plan {
+  proved require vapor.has_room(pots)
+
   choices = List.filled_by(
     draft.swing_ticks / ticks_between_choices,
     i => Forecast(pots, i * ticks_between_choices, rehearsal_wisps).coats,

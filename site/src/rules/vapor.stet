@@ -1,5 +1,6 @@
 // A cloud of vapor is many wisps. Each one drifts by itself, and coats the pots that it brushes.
 import ./coat { Coat, Grains, Strip }
+import ./contact
 import ./draft
 import ./geometry { Disc, Point, are_apart }
 import ./vector
@@ -73,11 +74,21 @@ pub spec fn total_glaze(coats: [Coat]) -> Int { coats.sum(glaze => glaze.sum()) 
 // Moves the wisp for one tick. Returns the grains that left the kiln.
 pub fn Wisp.drift(edit self, tick: Int, pots: [Disc], edit coats: List<Coat>) -> Grains {
   require coats.size == pots.size
+  proved require has_room(pots) and is_outside(pots, @at)
   claim coats.size == pots.size
-  claim @at == old @at or pots.all(pot => not pot.blocks(old @at, @at))
-  claim if is_outside(pots, old @at) { is_outside(pots, @at) }
+  claim is_outside(pots, @at) and pots.all(pot => not pot.blocks(old @at, @at))
   claim @load + total_glaze(coats) + result == old @load + total_glaze(old coats)
   claim @load <= old @load
+
+  // It takes no glaze away, and adds it only to the strip that it's beside.
+  claim every index in 0..pots.size {
+    every strip in 0..coat.strip_count {
+      coats[index][strip] == (old coats)[index][strip]
+        or (coats[index][strip] > (old coats)[index][strip]
+          and @load < old @load
+          and contact.is_beside(pots, index, strip, @at))
+    }
+  }
 
   @age += 1
   if not @has_risen() { return 0 }
@@ -88,6 +99,7 @@ pub fn Wisp.drift(edit self, tick: Int, pots: [Disc], edit coats: List<Coat>) ->
   @last_at = from
 
   if pots.find_where(pot => is_in_reach(pot, @at)) is some(index) {
+    proof reaches_no_other(pots, index, @at)
     pot = pots[index]
     strip = coat.strip_facing(@at.x - pot.center.x, @at.y - pot.center.y)
     grains = @load * thousandths_that_stick(pot, from, @at) / 1000
@@ -99,7 +111,24 @@ pub fn Wisp.drift(edit self, tick: Int, pots: [Disc], edit coats: List<Coat>) ->
 }
 
 pub fn is_in_reach(pot: Disc, at: Point) -> Bool {
+  claim result == contact.is_near(pot, at)
+
   at.squared_distance(pot.center) < (pot.radius + reach) * (pot.radius + reach)
+}
+
+proof fn reaches_no_other(pots: [Disc], index: Int, at: Point) {
+  require has_room(pots) and 0 <= index < pots.size and is_in_reach(pots[index], at)
+  claim every other in 0..pots.size {
+    if other != index { not is_in_reach(pots[other], at) }
+  } by {
+    geometry.triangle_inequality(
+      pots[index].center,
+      pots[other].center,
+      at,
+      pots[index].radius + reach,
+      pots[other].radius + reach,
+    )
+  }
 }
 
 // Vapor sticks best when it's close and blows straight at the clay, and hardly at all in the lee.
