@@ -43,14 +43,18 @@ pub fn bare_coat() -> Coat {
 const front_strips = strip_count / 2
 
 // The direction in which each strip at the front begins, in ten-billionths.
-const edge_xs: List<Int> = List.filled_by(front_strips, strip => scaled(strip_angle(strip).cos()))
-const edge_ys: List<Int> = List.filled_by(front_strips, strip => scaled(strip_angle(strip).sin()))
+type Edge = Int where -10_000_000_000 <= it <= 10_000_000_000
+const edge_xs: List<Edge> = List.filled_by(front_strips, strip => scaled(strip_angle(strip).cos()))
+const edge_ys: List<Edge> = List.filled_by(front_strips, strip => scaled(strip_angle(strip).sin()))
 
-fn scaled(part: F64) -> Int { (part * 1e10).round().to_int_clamped() }
+fn scaled(part: F64) -> Edge { (part * 1e10).round().to_int_clamped() }
+
+// Within this limit, a product with one of those can't overflow.
+pub type Offset = Int where -900_000_000 <= it <= 900_000_000
 
 // The strip that faces the direction (x, y). It's found in whole numbers, since a proof can't
 // follow an arctangent.
-pub fn strip_facing(x: Int, y: Int) -> Strip {
+pub fn strip_facing(x: Offset, y: Offset) -> Strip {
   claim if x != 0 or y != 0 { contact.faces(result, x, y) }
 
   if y > 0 or (y == 0 and x >= 0) {
@@ -60,7 +64,7 @@ pub fn strip_facing(x: Int, y: Int) -> Strip {
   }
 }
 
-fn front_strip_facing(x: Int, y: Int) -> Int {
+fn front_strip_facing(x: Offset, y: Offset) -> Int {
   claim 0 <= result < front_strips
   claim result == 0 or edge_xs[result] * y > edge_ys[result] * x
   claim result == front_strips - 1 or edge_xs[result + 1] * y <= edge_ys[result + 1] * x

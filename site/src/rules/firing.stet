@@ -4,10 +4,13 @@ import ./contact
 import ./geometry { Disc }
 import ./vapor { Wisp, grains_per_scoop, total_glaze, wisps_per_scoop }
 
+// No kiln has nearly this many. The limit shows that no count of grains can overflow.
+pub type ScoopCount = Int where 0 <= it <= 1_000_000
+
 pub type Firing {
   pub readonly pots: List<Disc>,
   pub readonly coats: List<Coat>,
-  pub readonly scoops: Size,
+  pub readonly scoops: ScoopCount,
   // The tick at which each scoop was thrown.
   pub readonly throws: List<Int> = [],
   // A wisp keeps its place here after it has gone, with no load.
@@ -22,6 +25,8 @@ pub type Firing {
   // No pot stands on the firebox or crowds another, and no vapor is ever inside one.
   claim vapor.has_room(@pots)
   claim every wisp in @wisps { vapor.is_outside(@pots, wisp.at) }
+  // What's in the air is at least as old as the last throw, and hasn't outlived its time.
+  claim every wisp in @wisps { is_in_its_time(wisp, @throws, @tick) }
   // Glaze never leaves a strip.
   claim every method {
     @pots == old @pots and every index in 0..@coats.size {
@@ -31,7 +36,12 @@ pub type Firing {
 
 spec fn total_load(wisps: [Wisp]) -> Int { wisps.sum(wisp => wisp.load) }
 
-pub fn Firing.new(take pots: List<Disc>, scoops: Size) -> Firing {
+spec fn is_in_its_time(wisp: Wisp, throws: [Int], tick: Int) -> Bool {
+  wisp.load == 0
+    or (throws.last() is some(thrown_at) and 0 <= tick - thrown_at <= wisp.age < vapor.lifetime)
+}
+
+pub fn Firing.new(take pots: List<Disc>, scoops: ScoopCount) -> Firing {
   require vapor.has_room(pots)
   proved require vapor.has_room(pots)
   claim result.pots == pots
@@ -46,6 +56,9 @@ pub fn Firing.released(self) -> Int { @throws.size * grains_per_scoop }
 
 pub fn Firing.airborne(self) -> Int {
   claim result == total_load(@wisps)
+
+  // The air is clear 400 ticks after the last throw, whatever the draft does.
+  claim if @throws.last() is some(thrown_at) and @tick >= thrown_at + 400 { result == 0 }
 
   @wisps.sum(wisp => wisp.load)
 }
@@ -73,6 +86,8 @@ pub fn Firing.throw_scoop(edit self) -> Bool {
     total_load(@wisps) == total_load(old @wisps) + grains_per_scoop
   }
 
+  claim if result { @throws == old @throws + [@tick] }
+  claim @tick == old @tick
   claim @coats == old @coats and @pots == old @pots
   claim every i in 0..old @wisps.size { @wisps.get(i) == (old @wisps)[i] }
 
@@ -98,6 +113,11 @@ pub fn Firing.advance(edit self) {
   // Waiting costs no salt.
   claim @scoops_left() == old @scoops_left()
 
+  // Time passes, and nothing in a tick can hang or panic, so the air really does clear.
+  claim @tick == old @tick + 1 and @throws == old @throws
+  claim terminates
+  claim never panics except [next_tick]
+
   for i in 0..@wisps.size {
     invariant every j in i..@wisps.size { @wisps[j] == (old @wisps)[j] }
     invariant is_fair_glazing(@pots, old @coats, @coats, old @wisps, @wisps, i)
@@ -105,8 +125,11 @@ pub fn Firing.advance(edit self) {
     if @wisps[i].is_airborne() { @vented += @wisps[i].drift(@tick, @pots, edit @coats) }
   }
 
-  @tick += 1
+  @tick = next_tick(@tick)
 }
+
+// This would overflow after some billions of years.
+fn next_tick(tick: Int) -> Int { tick + 1 }
 
 spec fn is_fair_move(pots: [Disc], before: Wisp, after: Wisp) -> Bool {
   pots.all(pot => not pot.blocks(before.at, after.at))

@@ -51,3 +51,13 @@ test "there's no room for a pot by the firebox, or for two that one wisp could r
   expect not vapor.has_room([pot_at(0, 0), pot_at(-3000, 0), pot_at(1899, 0)])
   expect vapor.has_room([pot_at(0, 0), pot_at(-3000, 0), pot_at(1900, 0)])
 }
+
+test "the air clears after 400 ticks, even if a pot stops up the flue" {
+  var firing = Firing([Disc { center: Point { x: 0, y: -1700 }, radius: 2000 }], 1)
+  expect firing.throw_scoop()
+  for _ in 0..399 { firing.advance() }
+
+  expect firing.airborne() > 0 and firing.vented == 0
+  firing.advance()
+  expect firing.airborne() == 0
+}

@@ -80,6 +80,10 @@ pub fn Wisp.drift(edit self, tick: Int, pots: [Disc], edit coats: List<Coat>) ->
   claim @load + total_glaze(coats) + result == old @load + total_glaze(old coats)
   claim @load <= old @load
 
+  // It's gone by the end of its time, and can leave before that only by the flue.
+  claim @age == old @age + 1 and (@age < lifetime or @load == 0)
+  claim if result > 0 { @age >= 400 or draft.flue.covers(@at) }
+
   // It takes no glaze away, and adds it only to the strip that it's beside.
   claim every index in 0..pots.size {
     every strip in 0..coat.strip_count {
@@ -103,6 +107,7 @@ pub fn Wisp.drift(edit self, tick: Int, pots: [Disc], edit coats: List<Coat>) ->
     pot = pots[index]
     strip = coat.strip_facing(@at.x - pot.center.x, @at.y - pot.center.y)
     grains = @load * thousandths_that_stick(pot, from, @at) / 1000
+    prove coats[index][strip] <= coats[index].sum() <= total_glaze(coats)
     coats[index][strip] += grains
     @load -= grains
   }
