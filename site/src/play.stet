@@ -3,7 +3,7 @@ import router
 
 import ./records
 import ./rules/draft
-import ./rules/grading
+import ./rules/game { Game }
 import ./rules/kiln { Kiln, KilnNumber }
 import ./sounds
 
@@ -14,30 +14,28 @@ const longest_frame_ms = 250.0
 
 live addressed: KilnNumber = KilnNumber.of(router.query("kiln")?.to_int() else 1) else 1
 
-pub var current = Kiln(@addressed)
-pub var firing = @current.light()
-pub var is_open = false
+var game = Game(Kiln(@addressed))
 pub var shows_hints = false
 
-pub live scores = @current.scores(@firing)
-pub live total = grading.mean(@scores)
-pub live can_open = not @firing.throws.is_empty() and @firing.airborne() == 0
+pub live current = @game.kiln
+pub live firing = @game.firing
+pub live is_open = @game.is_open
+pub live scores = @game.scores()
+pub live total = @game.total()
+pub live can_open = @game.can_open()
 
 pub fn throw_salt() {
-  if @is_open { return }
-  if @firing.throw_scoop() { sounds.crackle(@firing.tick) }
+  if @game.throw_salt() { sounds.crackle(@firing.tick) }
 }
 
 pub fn open_kiln() {
-  if not @can_open { return }
-  @is_open = true
+  if not @game.open() { return }
   records.note(@current.number, @total)
   sounds.ring(@scores)
 }
 
 pub fn start_over() {
-  @firing = @current.light()
-  @is_open = false
+  @game = Game(@current)
   ready_to_throw()
 }
 
@@ -59,9 +57,9 @@ task follow_address {
   restart on @addressed
 
   if @addressed == @current.number { return }
-  @current = Kiln(@addressed)
+  @game = Game(Kiln(@addressed))
   @shows_hints = false
-  start_over()
+  ready_to_throw()
 }
 
 task open_when_spent {
@@ -83,7 +81,7 @@ task burn {
     unspent_ms += min(now - last_frame, longest_frame_ms)
     last_frame = now
     while unspent_ms >= tick_ms {
-      @firing.advance()
+      @game.advance()
       unspent_ms -= tick_ms
     }
   }

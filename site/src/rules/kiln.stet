@@ -15,6 +15,7 @@ pub type Kiln {
   pub readonly plan: Plan,
 }
   claim vapor.has_room(@pots.map(pot => pot.disc))
+  claim @plan.orders.size == @pots.size and @pots.size > 0
 
 // This seed gives a first kiln that shows each kind of route. Changing it changes every kiln.
 const series = 2
@@ -28,6 +29,8 @@ table size_of(number: KilnNumber) -> (PotCount, Int) {
 
 // Sets the pots again and again, until the potter can make every one Good or better.
 pub fn Kiln.new(number: KilnNumber) -> Kiln {
+  claim result.number == number
+
   (pot_count, scoops) = size_of(number)
   var rng = random.stream(series, number)
   loop {

@@ -17,6 +17,7 @@ pub data Plan { throws: List<Int>, orders: List<Order>, scores: List<Score> }
 
 pub fn plan(pots: [Disc], scoops: Int) -> Plan {
   proved require vapor.has_room(pots)
+  claim result.orders.size == pots.size
 
   choices = List.filled_by(
     draft.swing_ticks / ticks_between_choices,
@@ -24,7 +25,7 @@ pub fn plan(pots: [Disc], scoops: Int) -> Plan {
   )
   throws = best_picks(choices, scoops).sorted().map(pick => pick * ticks_between_choices)
   coats = layered(throws.map(tick => Forecast(pots, tick, vapor.wisps_per_scoop).coats))
-  orders = coats.map(order_for)
+  orders = List.filled_by(pots.size, i => order_for(coats[i]))
   Plan {
     throws,
     scores: List.filled_by(pots.size, i => grading.score(orders[i], coats[i])),
