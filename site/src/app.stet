@@ -2,10 +2,25 @@ import icons { Icon }
 import widgets/shortcuts
 
 import ./play
+import ./rules/firing { Firing }
+import ./rules/game { Game }
 import ./sounds
 import ./views/firing_screen { FiringScreen }
 import ./views/kiln_picker { KilnPicker }
+import ./views/kiln_picture
 import ./views/results_screen { ResultsScreen }
+
+// Only a press spends salt, and each of these three claims to throw at most once.
+claim never uses Game.throw_salt except [
+  press_key,
+  firing_screen.press_button,
+  kiln_picture.press_kiln,
+]
+
+claim never uses Firing.throw_scoop except [Game.throw_salt]
+
+// A Game can't change once it's open, and only starting over or moving to another kiln replaces it.
+claim never uses Game.new except [play.start_over, play.addressed_game]
 
 type Command = throw_salt | start_over | toggle_hints
 
@@ -18,21 +33,29 @@ const commands: List<shortcuts.Command<Command>> = [
 var listener = shortcuts.Listener()
 
 fn press_key(event: KeyEvent) {
-  // A key that's held down is still one press, though a browser would click a button at each
-  // repeat.
-  if event.repeat {
-    if event.key is " " | "Enter" { event.prevent_default() }
-    return
-  }
+  claim Game.throw_salt.calls.size <= 1
+  claim if event.repeat { Game.throw_salt never called }
+  claim before Game.throw_salt(_) { command_for returned some(:throw_salt) }
 
-  // Space belongs to the control that has the focus, if there is one.
-  if event.key == " " and not event.target_is_self { return }
-  command = @listener.press(event, commands) else return
+  command = command_for(event) else return
   match command {
     :throw_salt => play.throw_salt()
     :start_over => play.start_over()
     :toggle_hints => play.toggle_hints()
   }
+}
+
+fn command_for(event: KeyEvent) -> Command? {
+  // A key that's held down is still one press, though a browser would click a button at each
+  // repeat.
+  if event.repeat {
+    if event.key is " " | "Enter" { event.prevent_default() }
+    return none
+  }
+
+  // Space belongs to the control that has the focus, if there is one.
+  if event.key == " " and not event.target_is_self { return none }
+  @listener.press(event, commands)
 }
 
 view Page() {

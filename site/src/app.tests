@@ -82,3 +82,26 @@ test "the page survives random use" {
   set_time_limit(5m)
   open_game().run_random_steps(40)
 }
+
+test "space on another control works that control, and throws nothing" {
+  tab = open_game()
+  tab.focus("Turn sound off")
+  tab.press("space")
+  expect tab.is_visible("Turn sound on") and scoops_left(tab) == "3 scoops left"
+}
+
+test "a key that's held on Start over throws nothing once the focus has moved to the button" {
+  tab = open_game()
+  tab.focus("Start over")
+  tab.key_down("enter")
+  expect tab.is_focused("Throw salt")
+  tab.key_repeat("enter")
+  tab.key_up("enter")
+  expect scoops_left(tab) == "3 scoops left"
+}
+
+test "a double click is two presses" {
+  tab = open_game()
+  tab.double_click(each(css("#kiln"), css("#throw")))
+  expect scoops_left(tab) == "1 scoop left"
+}

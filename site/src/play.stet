@@ -14,7 +14,7 @@ const longest_frame_ms = 250.0
 
 live addressed: KilnNumber = KilnNumber.of(router.query("kiln")?.to_int() else 1) else 1
 
-var game = Game(Kiln(@addressed))
+var game = addressed_game()
 pub var shows_hints = false
 
 pub live current = @game.kiln
@@ -23,6 +23,8 @@ pub live is_open = @game.is_open
 pub live scores = @game.scores()
 pub live total = @game.total()
 pub live can_open = @game.can_open()
+
+fn addressed_game() -> Game { Game(Kiln(@addressed)) }
 
 pub fn throw_salt() {
   if @game.throw_salt() { sounds.crackle(@firing.tick) }
@@ -57,7 +59,7 @@ task follow_address {
   restart on @addressed
 
   if @addressed == @current.number { return }
-  @game = Game(Kiln(@addressed))
+  @game = addressed_game()
   @shows_hints = false
   ready_to_throw()
 }

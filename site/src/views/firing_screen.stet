@@ -1,6 +1,7 @@
 import widgets/shortcuts
 
 import ../play
+import ../rules/game { Game }
 import ./kiln_picture { KilnPicture }
 import ./swing_chart { SwingChart }
 
@@ -23,6 +24,12 @@ pub view FiringScreen() {
   </main>
 }
 
+fn press_button() {
+  claim Game.throw_salt.calls.size == 1
+
+  play.throw_salt()
+}
+
 view Salt() {
   live left = play.firing.scoops_left()
   live scoops = play.firing.scoops
@@ -43,7 +50,7 @@ view Salt() {
       aria-label="Throw salt"
       autofocus
       disabled={@left == 0}
-      on.click={play.throw_salt()}
+      on.click={press_button()}
     >
       "Throw salt"
       <span class="wide-only"><shortcuts.KeyCaps keys="space"/></span>

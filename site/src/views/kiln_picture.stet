@@ -3,6 +3,7 @@ import browser
 import ../paint/chamber
 import ../paint/scene { Scene }
 import ../play
+import ../rules/game { Game }
 
 // More pixels than this would cost a large screen its frame rate.
 const widest_canvas = 1600
@@ -24,9 +25,15 @@ fn fit_to_screen(canvas: HTMLCanvasElement) {
   canvas.height = width * 9 / 10
 }
 
+fn press_kiln() {
+  claim Game.throw_salt.calls.size == 1
+
+  play.throw_salt()
+}
+
 pub view KilnPicture() {
   // The keyboard has a button of its own for this click.
-  <div class="kiln" role="presentation" on.click={play.throw_salt()}>
+  <div class="kiln" role="presentation" on.click={press_kiln()}>
     <canvas
       width="2000"
       height="1800"
