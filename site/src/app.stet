@@ -2,6 +2,7 @@ import icons { Icon }
 import widgets/shortcuts
 
 import ./play
+import ./records
 import ./rules/firing { Firing }
 import ./rules/game { Game }
 import ./sounds
@@ -21,6 +22,14 @@ claim never uses Firing.throw_scoop except [Game.throw_salt]
 
 // A Game can't change once it's open, and only starting over or moving to another kiln replaces it.
 claim never uses Game.new except [play.start_over, play.addressed_game]
+
+// One function opens the kiln, and the pots ring only as it does.
+claim never uses Game.open except [play.open_kiln]
+claim before sounds.ring(_) { Game.open returned true }
+
+// Only an opened kiln's score is noted, and nothing else is saved but the sound's switch.
+claim before records.note(played) { played.is_open }
+claim never uses Storage.set except [records.note, sounds.toggle]
 
 type Command = throw_salt | start_over | toggle_hints
 

@@ -32,7 +32,7 @@ pub fn throw_salt() {
 
 pub fn open_kiln() {
   if not @game.open() { return }
-  records.note(@current.number, @total)
+  records.note(@game)
   sounds.ring(@scores)
 }
 

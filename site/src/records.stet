@@ -1,16 +1,12 @@
-// The player's best score in each kiln, which the browser keeps.
-import json { Json }
+// The browser keeps the player's best scores.
 import storage
 
+import ./rules/best_scores { Records }
+import ./rules/game { Game }
 import ./rules/grading { Score }
 
-data Records { best: Map<Int, Score> = Map() }
-Records is Json
-
-live saved = storage.slot("records", Records {})
+live saved = storage.slot("records", Records())
 
 pub fn best(kiln: Int) -> Score? { @saved.value.best.get(kiln) }
 
-pub fn note(kiln: Int, score: Score) {
-  @saved.change(it => it.best[kiln] = max(score, it.best.get(kiln) else 0))
-}
+pub fn note(played: Game) { @saved.change(it => it.note(played)) }
