@@ -17,8 +17,11 @@ pub fn Records.new() -> Records { Records {} }
 // This takes the whole game, so that a caller can't pair one kiln with another's score.
 pub fn Records.note(edit self, played: Game) {
   // The kiln that was fired keeps the better of its two scores, and no other kiln's changes.
-  claim @best.get(played.kiln.number) == max(played.total(), (old @best).get(played.kiln.number) else 0)
-  claim every kiln: Int { kiln == played.kiln.number or @best.get(kiln) == (old @best).get(kiln) }
+  claim @best.get(played.kiln.number)
+    == max(played.total(), (old @best).get(played.kiln.number) else 0)
+  claim every kiln: Int {
+    kiln == played.kiln.number or @best.get(kiln) == (old @best).get(kiln)
+  }
 
   number = played.kiln.number
   @best[number] = max(played.total(), @best.get(number) else 0)

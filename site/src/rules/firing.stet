@@ -1,6 +1,7 @@
 // One firing of a kiln. Only the functions here can change one, and they keep the game's rules.
 import ./coat { Coat, Grains }
 import ./contact
+import ./draft
 import ./geometry { Disc }
 import ./vapor { Wisp, grains_per_scoop, total_glaze, wisps_per_scoop }
 
@@ -110,6 +111,11 @@ pub fn Firing.advance(edit self) {
   // A strip gains glaze only from a wisp that's beside it, and that thins as it gives it.
   claim is_fair_glazing(@pots, old @coats, @coats, old @wisps, @wisps, @wisps.size)
 
+  // Vapor leaves the kiln only as a wisp goes up the flue or runs out of time.
+  claim if @vented != old @vented {
+    any i in 0..@wisps.size { is_fair_exit((old @wisps)[i], @wisps[i]) }
+  }
+
   // Waiting costs no salt.
   claim @scoops_left() == old @scoops_left()
 
@@ -121,6 +127,9 @@ pub fn Firing.advance(edit self) {
   for i in 0..@wisps.size {
     invariant every j in i..@wisps.size { @wisps[j] == (old @wisps)[j] }
     invariant is_fair_glazing(@pots, old @coats, @coats, old @wisps, @wisps, i)
+    invariant if @vented != old @vented {
+      any j in 0..i { is_fair_exit((old @wisps)[j], @wisps[j]) }
+    }
 
     if @wisps[i].is_airborne() { @vented += @wisps[i].drift(@tick, @pots, edit @coats) }
   }
@@ -133,6 +142,10 @@ fn next_tick(tick: Int) -> Int { tick + 1 }
 
 spec fn is_fair_move(pots: [Disc], before: Wisp, after: Wisp) -> Bool {
   pots.all(pot => not pot.blocks(before.at, after.at))
+}
+
+spec fn is_fair_exit(before: Wisp, after: Wisp) -> Bool {
+  after.load < before.load and (after.age >= 400 or draft.flue.covers(after.at))
 }
 
 spec fn is_fair_glazing(

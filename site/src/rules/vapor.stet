@@ -82,7 +82,7 @@ pub fn Wisp.drift(edit self, tick: Int, pots: [Disc], edit coats: List<Coat>) ->
 
   // It's gone by the end of its time, and can leave before that only by the flue.
   claim @age == old @age + 1 and (@age < lifetime or @load == 0)
-  claim if result > 0 { @age >= 400 or draft.flue.covers(@at) }
+  claim if result > 0 { @load == 0 and (@age >= 400 or draft.flue.covers(@at)) }
 
   // It takes no glaze away, and adds it only to the strip that it's beside.
   claim every index in 0..pots.size {
