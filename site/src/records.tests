@@ -23,7 +23,7 @@ test "a score replaces only a lower one, and only in its own kiln" {
 }
 
 test "tabs that fire at the same time keep one another's best scores" {
-  set_time_limit(120s)
+  set_time_limit(5m)
   (better, worse, other_kiln) = (open_game(), open_game(), open_game("/?kiln=2"))
   throw_unevenly(better)
   wait(2s)

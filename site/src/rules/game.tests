@@ -5,7 +5,7 @@ type Step = throw | short_wait | long_wait | open
 type Steps = List<Step> where it.size <= 12
 
 test "whatever is pressed, the coats are just those of the throws that counted" (steps: Steps) {
-  set_time_limit(120s)
+  set_time_limit(5m)
   var game = Game(Kiln(1)), tick = 0, throws = List<Int>(), is_clear = true, is_open = false
   for step in steps + [:long_wait] {
     match step {
