@@ -105,3 +105,11 @@ test "a double click is two presses" {
   tab.double_click(each(css("#kiln"), css("#throw")))
   expect scoops_left(tab) == "1 scoop left"
 }
+
+test "a click on the kiln while space is down doesn't lose the space's scoop" {
+  tab = open_game()
+  tab.key_down("space")
+  tab.click(css("#kiln"))
+  tab.key_up("space")
+  expect scoops_left(tab) == "1 scoop left"
+}
