@@ -113,3 +113,25 @@ test "a click on the kiln while space is down doesn't lose the space's scoop" {
   tab.key_up("space")
   expect scoops_left(tab) == "1 scoop left"
 }
+
+test "whatever was clicked last, space throws as it goes down, and not again" {
+  set_time_limit(120s)
+  clicked = each(
+    css("h1"),
+    css("#kiln"),
+    "Throw salt",
+    "Start over",
+    "Turn sound off",
+    "Show when the potter throws",
+    "Kiln after",
+  )
+  tab = open_game()
+  tab.click(clicked)
+  wait(500ms)
+  had = tab.count(css(".scoops .full"))
+  tab.key_down("space")
+  expect tab.count(css(".scoops .full")) == had - 1
+  tab.key_repeat("space")
+  tab.key_up("space")
+  expect tab.count(css(".scoops .full")) == had - 1
+}
