@@ -62,8 +62,9 @@ fn command_for(event: KeyEvent) -> Command? {
     return none
   }
 
-  // Space belongs to the control that has the focus, if there is one.
-  if event.key == " " and not event.target_is_self { return none }
+  // Space belongs to the control that has the focus, except for the button that throws, which would
+  // wait until the key came up.
+  if event.key == " " and not event.target_is_self and not play.is_ready_to_throw() { return none }
   @listener.press(event, commands)
 }
 

@@ -49,6 +49,8 @@ pub fn toggle_hints() {
 // Without this, the space bar would press the last control again, and throw nothing.
 pub fn ready_to_throw() { Window.focus("throw") }
 
+pub fn is_ready_to_throw() -> Bool { Window.find("#throw", "").any(((_, has_focus)) => has_focus) }
+
 pub fn can_move_by(step: Int) -> Bool { KilnNumber.of(@current.number + step) is not none }
 
 pub fn move_by(step: Int) {

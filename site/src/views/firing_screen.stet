@@ -44,6 +44,7 @@ view Salt() {
       }
       <span id="scoops" role="status">"{@left.with_noun("scoop", "scoops")} left"</span>
     </div>
+    // Space throws as it goes down, so no browser may click this as it comes up.
     <button
       id="throw"
       class="primary"
@@ -51,6 +52,7 @@ view Salt() {
       autofocus
       disabled={@left == 0}
       on.click={press_button()}
+      on.keyup.space={event.prevent_default()}
     >
       "Throw salt"
       <span class="wide-only"><shortcuts.KeyCaps keys="space"/></span>
