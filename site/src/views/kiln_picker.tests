@@ -53,3 +53,11 @@ test "the pots are graded even if the records are damaged and can't be saved" {
   wait(8s)
   expect tab.count(css(".grade")) == 4
 }
+
+test "a click that comes while the next kiln is being set throws none of its salt" {
+  tab = open_game()
+  tab.click("Kiln after")
+  tab.click(css("#kiln"))
+  wait(1s)
+  expect kiln_name(tab) == "Kiln 2 Not fired yet" and scoops_left(tab) == "3 scoops left"
+}
