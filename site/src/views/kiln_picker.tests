@@ -61,3 +61,24 @@ test "a click that comes while the next kiln is being set throws none of its sal
   wait(1s)
   expect kiln_name(tab) == "Kiln 2 Not fired yet" and scoops_left(tab) == "3 scoops left"
 }
+
+test "however a kiln is reached, every kind of press counts only once it has been shown" {
+  set_time_limit(120s)
+  tab = open_game("/?kiln=3")
+  for arrival in ["Kiln after", "Kiln before", "back", "forward"] {
+    match arrival {
+      "back" => tab.back()
+      "forward" => tab.forward()
+      else => tab.click(arrival)
+    }
+
+    for expected in ["4 scoops left", "0 scoops left"] {
+      tab.press("enter")
+      tab.press("space")
+      tab.click("Throw salt")
+      tab.tap(css("#kiln"))
+      expect scoops_left(tab) == expected
+      wait(500ms)
+    }
+  }
+}
