@@ -48,7 +48,7 @@ fn press_key(event: KeyEvent) {
 
   command = command_for(event) else return
   match command {
-    :throw_salt => play.throw_salt()
+    :throw_salt => play.throw_salt(event.time_stamp)
     :start_over => play.start_over()
     :toggle_hints => play.toggle_hints()
   }

@@ -1,4 +1,5 @@
 // The game that's being played.
+import browser
 import router
 
 import ./records
@@ -17,6 +18,11 @@ live addressed: KilnNumber = KilnNumber.of(router.query("kiln")?.to_int() else 1
 var game = addressed_game()
 pub var shows_hints = false
 
+// How this kiln came into view. The time is on the clock that stamps events.
+type Arrival = with_the_page | not_yet | at(F64)
+
+var arrival = Arrival.with_the_page
+
 pub live current = @game.kiln
 pub live firing = @game.firing
 pub live is_open = @game.is_open
@@ -26,8 +32,19 @@ pub live can_open = @game.can_open()
 
 fn addressed_game() -> Game { Game(Kiln(@addressed)) }
 
-pub fn throw_salt() {
-  if @game.throw_salt() { sounds.crackle(@firing.tick) }
+pub fn throw_salt(pressed_at: F64) {
+  claim after was_in_view(_) returned true { Game.throw_salt called }
+
+  if was_in_view(pressed_at) and @game.throw_salt() { sounds.crackle(@firing.tick) }
+}
+
+// Setting a kiln holds the page up, and presses that were meant for the last screen come afterward.
+fn was_in_view(time: F64) -> Bool {
+  match @arrival {
+    :with_the_page => true
+    :not_yet => false
+    :at(shown) => time > shown
+  }
 }
 
 pub fn open_kiln() {
@@ -62,8 +79,17 @@ task follow_address {
 
   if @addressed == @current.number { return }
   @game = addressed_game()
+  @arrival = :not_yet
   @shows_hints = false
   ready_to_throw()
+}
+
+task await_first_frame {
+  run while @arrival is :not_yet
+
+  // The frame's own time can be from before the kiln was set.
+  _ = await Window.next_frame()
+  @arrival = :at(window.performance.now())
 }
 
 task open_when_spent {

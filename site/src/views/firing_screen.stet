@@ -24,10 +24,10 @@ pub view FiringScreen() {
   </main>
 }
 
-fn press_button() {
-  claim Game.throw_salt.calls.size == 1
+fn press_button(event: PointerEvent) {
+  claim play.throw_salt called and Game.throw_salt.calls.size <= 1
 
-  play.throw_salt()
+  play.throw_salt(event.time_stamp)
 }
 
 view Salt() {
@@ -51,7 +51,7 @@ view Salt() {
       aria-label="Throw salt"
       autofocus
       disabled={@left == 0}
-      on.click={press_button()}
+      on.click={press_button(event)}
       on.keyup.space={event.prevent_default()}
     >
       "Throw salt"

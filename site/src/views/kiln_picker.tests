@@ -73,7 +73,7 @@ test "however a kiln is reached, every kind of press counts only once it has bee
     }
 
     for expected in ["4 scoops left", "0 scoops left"] {
-      tab.press("enter")
+      tab.press_in("Throw salt", "enter")
       tab.press("space")
       tab.click("Throw salt")
       tab.tap(css("#kiln"))

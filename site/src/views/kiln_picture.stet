@@ -25,15 +25,15 @@ fn fit_to_screen(canvas: HTMLCanvasElement) {
   canvas.height = width * 9 / 10
 }
 
-fn press_kiln() {
-  claim Game.throw_salt.calls.size == 1
+fn press_kiln(event: PointerEvent) {
+  claim play.throw_salt called and Game.throw_salt.calls.size <= 1
 
-  play.throw_salt()
+  play.throw_salt(event.time_stamp)
 }
 
 pub view KilnPicture() {
   // The keyboard has a button of its own for this click.
-  <div class="kiln" role="presentation" on.click={press_kiln()}>
+  <div class="kiln" role="presentation" on.click={press_kiln(event)}>
     <canvas
       width="2000"
       height="1800"
