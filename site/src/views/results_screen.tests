@@ -140,3 +140,14 @@ test "the order's band turns with the glaze" {
   band = tab.color_at(urn, 352.0 * zoom, 376.0 * zoom)
   expect glaze.b > glaze.r and band.g > band.r + 80
 }
+
+// A browser that opens its menu as the button goes down never says that the button came up.
+test "a pot goes on turning after the browser's menu has opened over it" {
+  set_time_limit(120s)
+  tab = opened_after_one_scoop()
+  tab.point_at(urn, 100.0, 170.0)
+  tab.pointer_down()
+  tab.fire_event(urn, "contextmenu")
+  wait(4.5s)
+  expect not shows_blue(tab)
+}
