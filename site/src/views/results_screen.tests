@@ -151,3 +151,35 @@ test "a pot goes on turning after the browser's menu has opened over it" {
   wait(4.5s)
   expect not shows_blue(tab)
 }
+
+test "however a hold ends, the pot turns again" {
+  set_time_limit(5m)
+  tab = opened_after_one_scoop()
+  tab.point_at(urn, 100.0, 170.0)
+  match each("mouse", "mouse elsewhere", "two fingers", "long press") {
+    "mouse" => {
+      tab.pointer_down()
+      tab.pointer_up()
+    }
+    "mouse elsewhere" => {
+      tab.pointer_down()
+      tab.point_at(urn, 100.0, -20.0)
+      tab.pointer_up()
+    }
+    "two fingers" => {
+      for finger in 1..=2 {
+        tab.finger_down(urn, 50.0 * F64(finger), 170.0, finger: finger)
+      }
+
+      for finger in 1..=2 { tab.finger_up(finger: finger) }
+    }
+    else => {
+      tab.finger_down(urn, 100.0, 170.0)
+      tab.fire_event(urn, "contextmenu")
+    }
+  }
+
+  expect shows_blue(tab)
+  wait(4.5s)
+  expect not shows_blue(tab)
+}
