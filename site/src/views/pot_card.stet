@@ -37,7 +37,8 @@ fn fit_to_screen(canvas: HTMLCanvasElement) -> F64 {
   F64(width) / stand.width
 }
 
-// The pot turns by itself, unless it's being held.
+// The pot turns by itself, unless it's being held. A press that opens the browser's menu is never
+// reported as lifted, so the menu ends the hold.
 view TurningPot(pot: Pot, order: Order, glaze: Coat) {
   var turn = 0.0
   var pointers = gestures.Pointers()
@@ -68,6 +69,7 @@ view TurningPot(pot: Pot, order: Order, glaze: Coat) {
     on.pointermove={drag(event)}
     on.pointerup={@pointers.lift(event)}
     on.pointercancel={@pointers.cancel(event)}
+    on.contextmenu={@pointers = gestures.Pointers()}
     on.mount={await animate(element)}
   ></canvas>
 }
