@@ -183,3 +183,12 @@ test "however a hold ends, the pot turns again" {
   wait(4.5s)
   expect not shows_blue(tab)
 }
+
+test "Tab reaches a pot, and an arrow key holds it still" {
+  set_time_limit(120s)
+  tab = opened_after_one_scoop()
+  for key in ["tab", "tab", "tab", "right"] { tab.press(key) }
+
+  wait(4.5s)
+  expect shows_blue(tab)
+}
