@@ -192,3 +192,44 @@ test "Tab reaches a pot, and an arrow key holds it still" {
   wait(4.5s)
   expect shows_blue(tab)
 }
+
+fn tab_to(tab: BrowserTab, target: Str, key: Str = "tab") {
+  for _ in 0..10 {
+    if not tab.is_focused(target) { tab.press(key) }
+  }
+
+  expect tab.is_focused(target)
+}
+
+test "a keyboard alone can fire a kiln, look all around a pot, and go on" {
+  set_time_limit(5m)
+  tab = open_game()
+  wait(7s)
+  tab.press("space")
+  wait(7s)
+  tab_to(tab, "Open the kiln")
+  tab.press("enter")
+  tab_to(tab, urn)
+
+  // The gloss starts at the front, and follows the arrows by a strip at a time.
+  zoom = tab.bounding_box(urn).width / 400.0
+  for (key, presses, left_and_right_are_blue) in [
+    ("right", 7, [false, true]),
+    ("left", 14, [true, false]),
+    ("left", 8, [false, false]),
+  ] {
+    for _ in 0..presses { tab.press(key) }
+    wait(1s)
+    edges = [88.0, 312.0].map(x => tab.color_at(urn, x * zoom, 240.0 * zoom))
+    expect edges.map(color => color.b > color.r) == left_and_right_are_blue
+  }
+
+  expect not shows_blue(tab)
+  tab_to(tab, "Next kiln")
+  wait(4.5s)
+  expect shows_blue(tab)
+  tab.press("enter")
+  tab_to(tab, "Kiln before", key: "shift+tab")
+  tab.press("enter")
+  expect tab.address() == "/?kiln=1" and tab.is_focused("Throw salt")
+}
