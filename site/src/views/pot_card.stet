@@ -42,6 +42,7 @@ fn fit_to_screen(canvas: HTMLCanvasElement) -> F64 {
 view TurningPot(pot: Pot, order: Order, glaze: Coat) {
   var turn = 0.0
   var pointers = gestures.Pointers()
+  var is_held_by_keys = false
 
   fn animate(canvas: HTMLCanvasElement) {
     pen = canvas.get_context("2d") else return
@@ -50,7 +51,8 @@ view TurningPot(pot: Pot, order: Order, glaze: Coat) {
     var last_frame = await Window.next_frame()
     loop {
       now = await Window.next_frame()
-      if @pointers.count() == 0 { @turn += (now - last_frame) / turn_ms * tau }
+      is_held = @is_held_by_keys or @pointers.count() > 0
+      if not is_held { @turn += (now - last_frame) / turn_ms * tau }
       last_frame = now
       display.paint(pen, @turn)
     }
@@ -60,16 +62,25 @@ view TurningPot(pot: Pot, order: Order, glaze: Coat) {
     if @pointers.move(event) is some(motion) { @turn += 3.0 * motion.dx / event.width }
   }
 
+  fn nudge(strips: Int) {
+    @turn += coat.strip_angle(strips)
+    @is_held_by_keys = true
+  }
+
   <canvas
     width={stand.width}
     height={stand.height}
     role="img"
+    tabindex="0"
     aria-label="The {pot.name()}, turning on a stand"
     on.pointerdown={@pointers.press(event)}
     on.pointermove={drag(event)}
     on.pointerup={@pointers.lift(event)}
     on.pointercancel={@pointers.cancel(event)}
     on.contextmenu={@pointers = gestures.Pointers()}
+    on.keydown.left={nudge(-1)}
+    on.keydown.right={nudge(1)}
+    on.blur={@is_held_by_keys = false}
     on.mount={await animate(element)}
   ></canvas>
 }

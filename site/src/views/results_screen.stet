@@ -33,7 +33,9 @@ pub view ResultsScreen() {
       }
     </ul>
     <p class="finishes">
-      <span>"Drag a pot to turn it. Each bar is a whole coat, unrolled."</span>
+      <span>
+        "Turn a pot by dragging, or with Tab and ← →. Each bar is a whole coat, unrolled."
+      </span>
       for finish in Finish.all {
         <span><i class="finish-{finish.name}"></i>{finish.label}</span>
       }
