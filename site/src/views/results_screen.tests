@@ -233,3 +233,11 @@ test "a keyboard alone can fire a kiln, look all around a pot, and go on" {
   tab.press("enter")
   expect tab.address() == "/?kiln=1" and tab.is_focused("Throw salt")
 }
+
+test "on a phone, firing again shows the whole kiln" {
+  set_time_limit(120s)
+  tab = opened_after_one_scoop()
+  tab.resize(320, 568)
+  tab.click("Fire it again")
+  expect tab.bounding_box(css("#kiln")).y >= 0.0
+}
