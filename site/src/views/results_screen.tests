@@ -241,3 +241,26 @@ test "on a phone, firing again shows the whole kiln" {
   tab.click("Fire it again")
   expect tab.bounding_box(css("#kiln")).y >= 0.0
 }
+
+test "however the results are left on a phone, the kiln and its button are both in view" {
+  set_time_limit(5m)
+  (width, height) = each((320, 568), (844, 390))
+  tab = open_game()
+  tab.resize(width, height)
+  for way in ["Next kiln", "back", "r", "Fire it again"] {
+    for _ in 0..3 { throw_after(tab, 250ms) }
+    wait(8s)
+    tab.focus("Fire it again")
+    expect tab.bounding_box(css("h1")).y < 0.0
+    match way {
+      "back" => tab.back()
+      "r" => tab.press("r")
+      else => tab.click(way)
+    }
+
+    for target in [css("#kiln"), css("#throw")] {
+      box = tab.bounding_box(target)
+      expect box.y >= 0.0 and box.y + box.height <= F64(height)
+    }
+  }
+}
