@@ -71,7 +71,11 @@ pub fn is_ready_to_throw() -> Bool { Window.find("#throw", "").any(((_, has_focu
 pub fn can_move_by(step: Int) -> Bool { KilnNumber.of(@current.number + step) is not none }
 
 pub fn move_by(step: Int) {
-  if can_move_by(step) { router.push("?kiln={@current.number + step}") }
+  if not can_move_by(step) { return }
+
+  // Back restores the scroll that a kiln was left at, though it starts a new firing.
+  window.scroll_to(0, 0)
+  router.push("?kiln={@current.number + step}")
 }
 
 task follow_address {

@@ -6,7 +6,8 @@ import ./kiln_picture { KilnPicture }
 import ./swing_chart { SwingChart }
 
 pub view FiringScreen() {
-  <main>
+  // On a phone, the player has scrolled down through the results to get here.
+  <main on.mount={Window.scroll("html", 0, 0)}>
     <KilnPicture/>
     <aside>
       <p class="lead">
