@@ -52,3 +52,23 @@ test "leaving a kiln just before it opens by itself gives neither kiln a score" 
   expect tab.is_visible("Throw salt") and best_shown(tab) == "Not fired yet"
   expect tab.stored(:local, "records") is none
 }
+
+test "a score outlasts the save of a tab that hadn't yet seen it" {
+  set_time_limit(120s)
+  tab = open_game()
+  throw_unevenly(tab)
+  wait(8s)
+  tab.store(:local, "records", `{"best":[[2,8]]}`)
+  tab.reload()
+  expect best_shown(tab) == "Best 81"
+}
+
+test "a damaged score takes no other with it" {
+  set_time_limit(120s)
+  tab = open_game()
+  throw_unevenly(tab)
+  wait(8s)
+  tab.store(:local, "records", `{"best":[[1,81],[2,101]]}`)
+  tab.reload()
+  expect best_shown(tab) == "Best 81"
+}
