@@ -3,8 +3,8 @@ import test_tabs { BrowserTab, css, open_blank_tab, wait }
 pub fn scoops_left(tab: BrowserTab) -> Text { tab.texts(css("#scoops"))[0] }
 
 // With few frames a second, a whole firing is quick to play.
-pub fn open_game(address: Str = "/") -> BrowserTab {
-  tab = open_blank_tab()
+pub fn open_game(address: Str = "/", browser: Str = "tab") -> BrowserTab {
+  tab = open_blank_tab(browser: browser)
   tab.set_frame_rate(4)
   tab.visit(address)
   tab

@@ -1,4 +1,4 @@
-import test_tabs { BrowserTab, css, wait }
+import test_tabs { BrowserTab, TabStorageArea, css, wait }
 
 import ./helpers { open_game, throw_after }
 
@@ -71,4 +71,69 @@ test "a damaged score takes no other with it" {
   tab.store(:local, "records", `{"best":[[1,81],[2,101]]}`)
   tab.reload()
   expect best_shown(tab) == "Best 81"
+}
+
+fn all_saved(tab: BrowserTab) -> List<(TabStorageArea, Text, Text?)> {
+  [TabStorageArea.local, :unsent].flat_map(area => {
+    tab.stored_keys(area).map(key => (area, copy key, tab.stored(area, key)))
+  })
+}
+
+// At the start of a firing, this earns 21 in kiln 1 and 28 in kiln 2.
+fn fire_at_once(tab: BrowserTab) {
+  for _ in 0..3 { tab.click("Throw salt") }
+  wait(8s)
+}
+
+fn first_two_bests(tab: BrowserTab) -> List<Text> {
+  tab.visit("/")
+  first = best_shown(tab)
+  tab.click("Kiln after")
+  [first, best_shown(tab)]
+}
+
+test "in whatever order the saves of tabs that can't see one another land, each kiln keeps its best" {
+  set_time_limit(5m)
+  saves = [("/", true), ("/", false), ("/?kiln=2", false)].map(((address, is_careful)) => {
+    alone = open_game(address, browser: "{address} {is_careful}")
+    if is_careful {
+      throw_unevenly(alone)
+      wait(8s)
+    } else {
+      fire_at_once(alone)
+    }
+
+    texts = all_saved(alone)
+    alone.close()
+    texts
+  })
+
+  tab = open_game()
+  for order in [[0, 1, 2], [0, 2, 1], [1, 0, 2], [1, 2, 0], [2, 0, 1], [2, 1, 0]] {
+    for (area, key, _) in all_saved(tab) { tab.store(area, key, none) }
+    for i in order {
+      for (area, key, text) in saves[i] { tab.store(area, key, text) }
+    }
+
+    expect first_two_bests(tab) == ["Best 81", "Best 28"]
+  }
+}
+
+test "whichever saved text is damaged, at most one kiln loses its score" {
+  set_time_limit(5m)
+  tab = open_game()
+  fire_at_once(tab)
+  tab.visit("/?kiln=2")
+  fire_at_once(tab)
+  expect first_two_bests(tab) == ["Best 21", "Best 28"] and not all_saved(tab).is_empty()
+  for (area, key, text) in all_saved(tab) {
+    for damage in ["", "nonsense", `{"kiln":1,"score":101}`] {
+      tab.store(area, key, damage)
+      bests = first_two_bests(tab)
+      expect bests[0] == "Best 21" or bests[1] == "Best 28"
+      expect bests[0] is "Best 21" | "Not fired yet" and bests[1] is "Best 28" | "Not fired yet"
+    }
+
+    tab.store(area, key, text)
+  }
 }
