@@ -29,7 +29,8 @@ claim before sounds.ring(_) { Game.open returned true }
 
 // Only an opened kiln's score is noted, and nothing else is saved but the sound's switch.
 claim before records.note(played) { played.is_open }
-claim never uses Storage.set except [records.note, sounds.toggle]
+claim never uses records.save except [records.note]
+claim never uses Storage.set except [records.save, sounds.toggle]
 
 type Command = throw_salt | start_over | toggle_hints
 

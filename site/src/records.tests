@@ -19,7 +19,7 @@ test "a score replaces only a lower one, and only in its own kiln" {
   throw_unevenly(tab)
   wait(8s)
   expect tab.texts(css("h2")) == ["A good firing: 81 out of 100"]
-  expect tab.stored(:local, "records") == "\{\"best\":[[1,{expected}],[2,5]]}"
+  expect first_two_bests(tab) == ["Best {expected}", "Best 5"]
 }
 
 test "tabs that fire at the same time keep one another's best scores" {
@@ -37,6 +37,7 @@ test "tabs that fire at the same time keep one another's best scores" {
     "One for the shard pile: 3 out of 100",
     "One for the shard pile: 8 out of 100",
   ]
+  expect best_shown(worse) == "Best 81"
   for tab in [better, worse, other_kiln] { tab.reload() }
 
   expect [better, worse, other_kiln].map(best_shown) == ["Best 81", "Best 81", "Best 8"]
@@ -50,7 +51,7 @@ test "leaving a kiln just before it opens by itself gives neither kiln a score" 
   tab.click("Kiln after")
   wait(2s)
   expect tab.is_visible("Throw salt") and best_shown(tab) == "Not fired yet"
-  expect tab.stored(:local, "records") is none
+  expect all_saved(tab).is_empty()
 }
 
 test "a score outlasts the save of a tab that hadn't yet seen it" {
@@ -127,7 +128,13 @@ test "whichever saved text is damaged, at most one kiln loses its score" {
   fire_at_once(tab)
   expect first_two_bests(tab) == ["Best 21", "Best 28"] and not all_saved(tab).is_empty()
   for (area, key, text) in all_saved(tab) {
-    for damage in ["", "nonsense", `{"kiln":1,"score":101}`] {
+    for damage in [
+      "",
+      "nonsense",
+      `{"kiln":1,"score":101}`,
+      `{"kiln":1,"score":99}`,
+      `{"kiln":9223372036854776,"score":0}`,
+    ] {
       tab.store(area, key, damage)
       bests = first_two_bests(tab)
       expect bests[0] == "Best 21" or bests[1] == "Best 28"
@@ -136,4 +143,27 @@ test "whichever saved text is damaged, at most one kiln loses its score" {
 
     tab.store(area, key, text)
   }
+}
+
+test "the player is told of a score that can't be saved, and it's saved with the next" {
+  set_time_limit(5m)
+  warning = "Your score couldn’t be saved on this device."
+  tab = open_game()
+  tab.set_storage_full(true)
+  fire_at_once(tab)
+  expect tab.is_visible(warning) and best_shown(tab) == "Best 21"
+  tab.set_storage_full(false)
+  tab.click("Next kiln")
+  wait(1ms)
+  fire_at_once(tab)
+  expect not tab.is_visible(warning)
+  expect first_two_bests(tab) == ["Best 21", "Best 28"]
+}
+
+// Nothing else would notice a change to where players' scores are.
+test "a score is saved under the key that it always has been" {
+  set_time_limit(120s)
+  tab = open_game()
+  fire_at_once(tab)
+  expect tab.stored(:unsent, "score/1021") == `{"kiln":1,"score":21}`
 }

@@ -1,28 +1,44 @@
-// The player's best score in each kiln.
+// The player's best score in each kiln, which is the highest of those that they've earned there.
 import json { Json }
 
-import ./game { Game }
 import ./grading { Score }
+import ./kiln { KilnNumber }
 
+pub data Earned { kiln: KilnNumber, score: Score }
+
+pub Earned is Json { is_saved = true }
+
+// What it's saved under, such as 12081 for 81 points in kiln 12.
+pub fn Earned.id(self) -> Int { 1000 * @kiln + @score }
+
+// So saving one score can't replace a different one, whichever tab saves first.
+claim every first: Earned {
+  every second: Earned { if first.id() == second.id() { first == second } }
+}
+
+// Earlier versions of the page saved this. It's still read, and never written.
 pub type Records { pub readonly best: Map<Int, Score> = Map() }
-  // No best score falls or is lost.
-  claim every method {
-    every kiln, was in old @best { @best.get(kiln) is some(now) and now >= was }
-  }
 
 pub Records is Json
 
 pub fn Records.new() -> Records { Records {} }
 
-// This takes the whole game, so that a caller can't pair one kiln with another's score.
-pub fn Records.note(edit self, played: Game) {
-  // The kiln that was fired keeps the better of its two scores, and no other kiln's changes.
-  claim @best.get(played.kiln.number)
-    == max(played.total(), (old @best).get(played.kiln.number) else 0)
-  claim every kiln: Int {
-    kiln == played.kiln.number or @best.get(kiln) == (old @best).get(kiln)
+pub fn best_in(number: Int, scores: [Earned], earlier: Records) -> Score? {
+  // No score that was earned in this kiln is higher.
+  claim every earned in scores {
+    if earned.kiln == number { result is some(best) and best >= earned.score }
   }
 
-  number = played.kiln.number
-  @best[number] = max(played.total(), @best.get(number) else 0)
+  claim if earlier.best.get(number) is some(was) { result is some(best) and best >= was }
+
+  // It was earned in this kiln.
+  claim result == earlier.best.get(number)
+    or any earned in scores { earned.kiln == number and result == earned.score }
+
+  var highest: Score? = earlier.best.get(number)
+  for earned in scores {
+    if earned.kiln == number { highest = max(earned.score, highest else 0) }
+  }
+
+  highest
 }
