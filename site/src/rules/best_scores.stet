@@ -13,7 +13,9 @@ pub fn Earned.id(self) -> Int { 1000 * @kiln + @score }
 
 // So saving one score can't replace a different one, whichever tab saves first.
 claim every first: Earned {
-  every second: Earned { if first.id() == second.id() { first == second } }
+  every second: Earned {
+    if first.id() == second.id() { first == second }
+  }
 }
 
 // Earlier versions of the page saved this. It's still read, and never written.

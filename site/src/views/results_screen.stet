@@ -23,7 +23,9 @@ pub view ResultsScreen() {
         "{play.firing.percent_glazed()}% of the salt that you threw became glaze."
       </p>
     </hgroup>
-    if records.has_failed { <p role="alert">"Your score couldn’t be saved on this device."</p> }
+    if records.has_failed {
+      <p role="alert">"Your score couldn’t be saved on this device."</p>
+    }
     <ul class="pots">
       for i, pot in play.current.pots key i {
         <PotCard
