@@ -34,6 +34,13 @@ pub type Firing {
       every strip in 0..coat.strip_count { @coats[index][strip] >= (old @coats)[index][strip] }
     }
   }
+  // Only a tick moves vapor, thins it, lays glaze or vents it, and new vapor starts in the firebox.
+  claim every method except [advance] {
+    @coats == old @coats
+      and @vented == old @vented
+      and (every i in 0..old @wisps.size { @wisps.get(i) == (old @wisps)[i] })
+      and (every i in old @wisps.size..@wisps.size { draft.firebox.covers(@wisps[i].at) })
+  }
 
 spec fn total_load(wisps: [Wisp]) -> Int { wisps.sum(wisp => wisp.load) }
 
@@ -89,8 +96,6 @@ pub fn Firing.throw_scoop(edit self) -> Bool {
 
   claim if result { @throws == old @throws + [@tick] }
   claim @tick == old @tick
-  claim @coats == old @coats and @pots == old @pots
-  claim every i in 0..old @wisps.size { @wisps.get(i) == (old @wisps)[i] }
 
   if @scoops_left() == 0 { return false }
   cloud = List.filled_by(wisps_per_scoop, number => Wisp(number))
@@ -107,6 +112,9 @@ pub fn Firing.advance(edit self) {
   // Vapor never passes through a pot. No wisp's path touches one, even if the wisp stays put.
   claim @pots == old @pots and @wisps.size == old @wisps.size
   claim every i in 0..@wisps.size { is_fair_move(@pots, (old @wisps)[i], @wisps[i]) }
+
+  // Nor can it jump a pot from one wisp to another. A wisp thins only by a pot or as it leaves.
+  claim every i in 0..@wisps.size { is_fair_thinning(@pots, (old @wisps)[i], @wisps[i]) }
 
   // A strip gains glaze only from a wisp that's beside it, and that thins as it gives it.
   claim is_fair_glazing(@pots, old @coats, @coats, old @wisps, @wisps, @wisps.size)
@@ -142,6 +150,12 @@ fn next_tick(tick: Int) -> Int { tick + 1 }
 
 spec fn is_fair_move(pots: [Disc], before: Wisp, after: Wisp) -> Bool {
   pots.all(pot => not pot.blocks(before.at, after.at))
+}
+
+spec fn is_fair_thinning(pots: [Disc], before: Wisp, after: Wisp) -> Bool {
+  after.load == before.load
+    or is_fair_exit(before, after)
+    or (after.load < before.load and any pot in pots { contact.is_near(pot, after.at) })
 }
 
 spec fn is_fair_exit(before: Wisp, after: Wisp) -> Bool {

@@ -79,6 +79,7 @@ pub fn Wisp.drift(edit self, tick: Int, pots: [Disc], edit coats: List<Coat>) ->
   claim is_outside(pots, @at) and pots.all(pot => not pot.blocks(old @at, @at))
   claim @load + total_glaze(coats) + result == old @load + total_glaze(old coats)
   claim @load <= old @load
+  claim @load + result == old @load or any pot in pots { contact.is_near(pot, @at) }
 
   // It's gone by the end of its time, and can leave before that only by the flue.
   claim @age == old @age + 1 and (@age < lifetime or @load == 0)
