@@ -11,7 +11,8 @@ import ./views/kiln_picker { KilnPicker }
 import ./views/kiln_picture
 import ./views/results_screen { ResultsScreen }
 
-// Only a press spends salt, and each of these three claims to throw at most once.
+// Only these three spend salt, and each claims to throw at most once. Nothing here says who calls
+// them.
 claim never uses Game.throw_salt except [
   press_key,
   firing_screen.press_button,

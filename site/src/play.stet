@@ -48,6 +48,8 @@ fn was_in_view(time: F64) -> Bool {
 }
 
 pub fn open_kiln() {
+  claim after Game.open(_) returned true { records.note called }
+
   if not @game.open() { return }
   records.note(@game)
   sounds.ring(@scores)

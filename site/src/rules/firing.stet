@@ -82,6 +82,7 @@ pub fn Firing.glaze(self) -> Int {
 
 pub fn Firing.percent_glazed(self) -> Int {
   claim 0 <= result <= 100
+  claim @throws.is_empty() or result == 100 * total_glaze(@coats) / (@throws.size * 720_000)
 
   if @throws.is_empty() { 0 } else { 100 * @glaze() / @released() }
 }
