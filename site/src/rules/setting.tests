@@ -1,3 +1,6 @@
+import ./coat
+import ./vapor { Wisp, WispNumber }
+
 fn arranged(seed: Int, count: PotCount) -> List<Pot> {
   var rng = random.new(seed)
   arrange(edit rng, count)
@@ -22,5 +25,19 @@ test "pots have different names, and no wisp can touch two at once" (seed: Int, 
 test "no vapor starts out inside a pot" (seed: Int) {
   for pot in arranged(seed, 7) {
     for number in 0..vapor.wisps_per_scoop { expect not pot.disc.covers(draft.source(number)) }
+  }
+}
+
+test "however the pots are set, vapor stays inside the wall" (
+  seed: Int,
+  count: PotCount,
+  number: WispNumber,
+  thrown_at: u16,
+) {
+  pots = arranged(seed, count).map(pot => pot.disc)
+  var wisp = Wisp(number), coats = List.filled(count, coat.bare_coat())
+  while wisp.is_airborne() {
+    _ = wisp.drift(Int(thrown_at) + wisp.age, pots, edit coats)
+    expect vector.of(wisp.at).length() < 5000.0
   }
 }
