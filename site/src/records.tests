@@ -1,6 +1,6 @@
 import test_tabs { BrowserTab, TabStorageArea, css, wait }
 
-import ./helpers { open_game, throw_after }
+import ./helpers { open_game, scoops_left, throw_after }
 
 with test_tabs
 
@@ -43,15 +43,42 @@ test "tabs that fire at the same time keep one another's best scores" {
   expect [better, worse, other_kiln].map(best_shown) == ["Best 81", "Best 81", "Best 8"]
 }
 
-test "leaving a kiln just before it opens by itself gives neither kiln a score" {
+// The kiln would open by itself 0.7 seconds later.
+fn wait_for_clear_air(tab: BrowserTab) {
+  expect test_tabs.becomes_true(8s, () => not tab.is_disabled("Open the kiln"))
+}
+
+test "a finished firing keeps its score if it's started over or reloaded before it opens" {
   set_time_limit(120s)
   tab = open_game()
   throw_unevenly(tab)
-  expect test_tabs.becomes_true(8s, () => not tab.is_disabled("Open the kiln"))
+  wait_for_clear_air(tab)
+  if each("r", "reload") == "r" { tab.press("r") } else { tab.reload() }
+  expect best_shown(tab) == "Best 81" and scoops_left(tab) == "3 scoops left"
+}
+
+test "leaving a kiln just before it opens by itself gives it the score, and the next kiln none" {
+  set_time_limit(120s)
+  tab = open_game()
+  throw_unevenly(tab)
+  wait_for_clear_air(tab)
   tab.click("Kiln after")
   wait(2s)
-  expect tab.is_visible("Throw salt") and best_shown(tab) == "Not fired yet"
-  expect all_saved(tab).is_empty()
+  expect tab.is_visible("Throw salt") and tab.texts(css("#kiln-name")) == ["Kiln 2 Not fired yet"]
+  tab.back()
+  wait(2s)
+  expect tab.texts(css("#kiln-name")) == ["Kiln 1 Best 81"]
+}
+
+test "a firing earns nothing if it's left with vapor in the air, or with salt to spare" {
+  set_time_limit(120s)
+  (throws, pause) = each((3, 1s), (2, 8s))
+  tab = open_game()
+  for time in [2.5s, 0.5s, 4s][..throws] { throw_after(tab, time) }
+  wait(pause)
+  tab.press("r")
+  wait(10s)
+  expect best_shown(tab) == "Not fired yet" and all_saved(tab).is_empty()
 }
 
 test "a score outlasts the save of a tab that hadn't yet seen it" {
