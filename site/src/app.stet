@@ -28,8 +28,12 @@ claim never uses Game.new except [play.start_over, play.addressed_game]
 claim never uses Game.open except [play.open_kiln]
 claim before sounds.ring(_) { Game.open returned true }
 
-// Only an opened kiln's score is noted, and nothing else is saved but the sound's switch.
-claim before records.note(played) { played.is_open }
+// Only a tick finishes a firing, and the one function that runs a tick claims to note its score.
+claim never uses Game.advance except [play.advance]
+
+// Only a finished or opened firing's score is noted, and nothing else is saved but the sound's
+// switch.
+claim before records.note(played) { played.is_finished() or played.is_open }
 claim never uses records.save except [records.note]
 claim never uses Storage.set except [records.save, sounds.toggle]
 

@@ -47,6 +47,14 @@ fn was_in_view(time: F64) -> Bool {
   }
 }
 
+// The score is noted in the very tick that finishes the firing, so no way of leaving can come
+// first.
+fn advance() {
+  claim after Game.advance(played) returned true { records.note(played) called }
+
+  _ = @game.advance()
+}
+
 pub fn open_kiln() {
   claim after Game.open(_) returned true { records.note called }
 
@@ -117,7 +125,7 @@ task burn {
     unspent_ms += min(now - last_frame, longest_frame_ms)
     last_frame = now
     while unspent_ms >= tick_ms {
-      @game.advance()
+      advance()
       unspent_ms -= tick_ms
     }
   }

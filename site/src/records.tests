@@ -1,4 +1,4 @@
-import test_tabs { BrowserTab, TabStorageArea, css, wait }
+import test_tabs { BrowserTab, TabStorageArea, css, role, wait }
 
 import ./helpers { open_game, scoops_left, throw_after }
 
@@ -193,4 +193,41 @@ test "a score is saved under the key that it always has been" {
   tab = open_game()
   fire_at_once(tab)
   expect tab.stored(:unsent, "score/1021") == `{"kiln":1,"score":21}`
+}
+
+test "however a finished firing is left, its score is saved, and for no other kiln" {
+  set_time_limit(5m)
+  way = each("Start over", "Kiln before", "back", "forward", "link", "close")
+  tab = open_game()
+  for _ in 0..2 {
+    tab.click("Kiln after")
+    wait(1s)
+  }
+
+  tab.back()
+  wait(1ms)
+  for _ in 0..3 { tab.click("Throw salt") }
+  wait_for_clear_air(tab)
+  match way {
+    "back" => tab.back()
+    "forward" => tab.forward()
+    "link" => tab.visit("/?kiln=3")
+    "close" => tab.close()
+    else => tab.click(way)
+  }
+
+  wait(1s)
+  later = open_game("/?kiln=2")
+  expect best_shown(later) == "Best 28" and later.stored_keys(:unsent) == ["score/2028"]
+}
+
+test "the player is told that a finished firing couldn't be saved, though they never opened it" {
+  set_time_limit(120s)
+  tab = open_game()
+  tab.set_storage_full(true)
+  throw_unevenly(tab)
+  wait_for_clear_air(tab)
+  tab.press("r")
+  expect best_shown(tab) == "Best 81"
+  expect tab.texts(role(:alert)) == ["Your score couldn’t be saved on this device."]
 }

@@ -21,10 +21,17 @@ pub type Game {
   // Only a throw uses salt, and only time lays glaze.
   claim every method except [throw_salt] { @firing.throws == old @firing.throws }
   claim every method except [advance] { @firing.coats == old @firing.coats }
+  // Only time finishes a firing, and from then on it keeps the glaze that it's scored by.
+  claim every method except [advance] { is_spent(@firing) == is_spent(old @firing) }
+  claim every method {
+    if is_spent(old @firing) { is_spent(@firing) and @firing.coats == old @firing.coats }
+  }
 
 spec fn is_done(fired: Firing) -> Bool {
   fired.throws.size > 0 and every wisp in fired.wisps { wisp.load == 0 }
 }
+
+spec fn is_spent(fired: Firing) -> Bool { is_done(fired) and fired.throws.size == fired.scoops }
 
 pub fn Game.new(take kiln: Kiln) -> Game {
   claim identical(result.kiln, kiln) and not result.is_open and result.firing.throws.is_empty()
@@ -44,10 +51,22 @@ pub fn Game.throw_salt(edit self) -> Bool {
   not @is_open and @firing.throw_scoop()
 }
 
-pub fn Game.advance(edit self) {
+// Returns true if this is the tick that finishes the firing.
+pub fn Game.advance(edit self) -> Bool {
   claim @is_open == old @is_open and (@is_open or @firing.tick == old @firing.tick + 1)
+  claim result == (is_spent(@firing) and not is_spent(old @firing))
 
-  if not @is_open { @firing.advance() }
+  if @is_open { return false }
+  was_finished = @is_finished()
+  @firing.advance()
+  @is_finished() and not was_finished
+}
+
+// Whether all the salt has been thrown, and the air is clear.
+pub fn Game.is_finished(self) -> Bool {
+  claim result == is_spent(@firing)
+
+  @firing.scoops_left() == 0 and not @firing.throws.is_empty() and @firing.airborne() == 0
 }
 
 pub fn Game.can_open(self) -> Bool {

@@ -7,6 +7,7 @@ type Steps = List<Step> where it.size <= 12
 test "whatever is pressed, the coats are just those of the throws that counted" (steps: Steps) {
   set_time_limit(5m)
   var game = Game(Kiln(1)), tick = 0, throws = List<Int>(), is_clear = true, is_open = false
+  var finishes = 0
   for step in steps + [:long_wait] {
     match step {
       :throw => {
@@ -19,7 +20,10 @@ test "whatever is pressed, the coats are just those of the throws that counted" 
       }
       :short_wait | :long_wait => {
         ticks = if step == :long_wait { 400 } else { 3 }
-        for _ in 0..ticks { game.advance() }
+        for _ in 0..ticks {
+          if game.advance() { finishes += 1 }
+        }
+
         if not is_open { tick += ticks }
         if step == :long_wait { is_clear = true }
       }
@@ -31,6 +35,7 @@ test "whatever is pressed, the coats are just those of the throws that counted" 
     }
 
     expect game.is_open == is_open and game.firing.tick == tick and game.firing.throws == throws
+    expect finishes == if is_clear and throws.size == 3 { 1 } else { 0 }
   }
 
   scoops = throws.map(thrown_at => Forecast(game.firing.pots, thrown_at, 240).coats)
