@@ -47,12 +47,11 @@ fn was_in_view(time: F64) -> Bool {
   }
 }
 
-// The score is noted in the very tick that finishes the firing, so no way of leaving can come
-// first.
+// Noting the score in the tick that finishes a firing leaves no time in which to lose it.
 fn advance() {
   claim after Game.advance(played) returned true { records.note(played) called }
 
-  _ = @game.advance()
+  if @game.advance() { records.note(@game) }
 }
 
 pub fn open_kiln() {

@@ -3,6 +3,7 @@ import widgets/shortcuts
 import ../play
 import ../rules/game { Game }
 import ./kiln_picture { KilnPicture }
+import ./save_warning { SaveWarning }
 import ./swing_chart { SwingChart }
 
 pub view FiringScreen() {
@@ -10,6 +11,7 @@ pub view FiringScreen() {
   <main on.mount={Window.scroll("html", 0, 0)}>
     <KilnPicture/>
     <aside>
+      <SaveWarning/>
       <p class="lead">
         "Salt turns to vapor in the fire, and glazes the clay that it touches. "
         "The swinging damper steers it, so pick your moment."

@@ -1,8 +1,8 @@
 import ../play
-import ../records
 import ../rules/coat { Finish }
 import ../rules/grading { Grade }
 import ./pot_card { PotCard }
+import ./save_warning { SaveWarning }
 
 table verdict(grade: Grade) -> Str {
   :prize   => "A beautiful firing"
@@ -23,9 +23,7 @@ pub view ResultsScreen() {
         "{play.firing.percent_glazed()}% of the salt that you threw became glaze."
       </p>
     </hgroup>
-    if records.has_failed {
-      <p role="alert">"Your score couldn’t be saved on this device."</p>
-    }
+    <SaveWarning/>
     <ul class="pots">
       for i, pot in play.current.pots key i {
         <PotCard
