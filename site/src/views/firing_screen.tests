@@ -1,4 +1,4 @@
-import test_tabs { BrowserTab, css }
+import test_tabs { BrowserTab, css, open_blank_tab }
 
 import ../helpers { open_game }
 
@@ -25,5 +25,29 @@ test "on a phone or a tablet, the kiln, its salt and its hints are in view toget
   tab.press("h")
   for (width, height) in [(360, 640), (320, 568), (390, 664), (740, 360), (768, 1024)] {
     expect_essentials_in_view(tab, width, height)
+  }
+}
+
+// The kiln fills its column, but leaves 88 pixels of the window's height.
+fn kiln_width(width: F64, height: F64) -> F64 {
+  inside = min(width, 1472.0) - 2.0 * (0.03 * width).clamp(12.0, 40.0)
+  is_stacked = width <= 896.0 and width <= height
+  column = if is_stacked { inside } else { inside - 32.0 - min(312.0, 0.45 * inside) }
+  min(column, (height - 88.0) * 10.0 / 9.0)
+}
+
+// A touch screen has larger controls, and the last kiln has the longest name.
+test "they're in view on a screen of any shape, from a phone's up, and the kiln keeps its size" {
+  set_time_limit(5m)
+  tab = open_blank_tab()
+  if each("touch", "mouse") == "touch" { tab.add_touch_screen() }
+  tab.set_frame_rate(4)
+  tab.visit("/?kiln=999999")
+  for width in [320, 360, 395, 400, 490, 495, 568, 610, 740, 896, 897, 1920] {
+    for height in [360, 568, 609, 660, 740, 860, 900, 1024] {
+      if width < 740 and height < 568 { continue }
+      expect_essentials_in_view(tab, width, height)
+      expect tab.bounding_box(css("#kiln")).width.is_near(kiln_width(F64(width), F64(height)), 0.1)
+    }
   }
 }
