@@ -23,9 +23,13 @@ body,
 
 .game > header {
   display: flex;
-  flex-wrap: wrap;
   align-items: center;
   justify-content: space-between;
+}
+
+/* In an upright window that's nearly square, the controls under the kiln need this room. */
+@media (max-width: 56rem) and (orientation: portrait) and (height <= calc(85vw + 15rem)) {
+  .game { padding-top: 0; }
 }
 
 h1 {

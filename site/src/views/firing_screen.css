@@ -53,8 +53,8 @@ aside {
   gap: 0.3rem;
 }
 
-.scoops svg { width: 1.9rem; }
-.scoops span { margin-inline-start: auto; }
+.scoops svg { width: 1.9rem; min-width: 0; }
+.scoops span { flex: none; margin-inline-start: auto; }
 .bowl { fill: #42291d; }
 .full .bowl { fill: #a8683a; }
 
@@ -82,20 +82,59 @@ aside {
   gap: 0.6rem;
 }
 
-/* On a small screen, the button has to be in view together with the kiln. */
-@media (max-width: 56rem) and (orientation: portrait) {
-  main {
-    grid-template-columns: minmax(0, 1fr);
-    align-content: start;
-  }
-
-  aside { gap: 0.75rem; }
-  .lead { font-size: 0.95rem; }
-  .legend { gap: 0; }
-  .salt { order: -1; }
-}
-
+/* The kiln, the salt and the chart have to be in view together, so the words come last. */
 @media (max-height: 38rem) {
   main { align-items: start; }
-  .salt { order: -1; }
+  .lead, .legend { order: 1; }
+}
+
+/* Upright, the kiln is about 85vw high, and the rest make do with the room that's left under it. */
+@media (max-width: 56rem) and (orientation: portrait) {
+  main {
+    --room: calc(100dvh - 3.5rem - 85vw);
+    grid-template-columns: minmax(0, 1fr);
+    align-content: start;
+    gap: 0;
+  }
+
+  aside, .salt { gap: 0.4rem 0.75rem; }
+  .lead, .legend { order: 1; }
+  .lead { font-size: 0.95rem; }
+  .legend { gap: 0; }
+
+  @media (height > calc(85vw + 15rem)) {
+    aside { --chart-height: calc(var(--room) - 8rem); }
+    aside > :global(.timing) { order: -1; }
+  }
+
+  /* With less than 11.5rem of room, the salt and the chart go side by side. */
+  @media (height <= calc(85vw + 15rem)) {
+    aside {
+      --chart-height: calc(var(--room) - 2rem);
+      grid-template-columns: repeat(2, minmax(0, 1fr));
+      align-items: start;
+      font-size: 0.85rem;
+    }
+
+    aside > :global(:not(section)) { grid-column: 1 / -1; }
+    .salt { grid-template-columns: minmax(0, 1fr); }
+    .choices { grid-template-columns: repeat(auto-fit, minmax(6rem, 1fr)); }
+  }
+
+  /* In a window that's nearly square, there's only room for one row. */
+  @media (height <= calc(85vw + 8rem)) {
+    aside {
+      --chart-height: max(2.5rem, var(--room));
+      grid-template-columns: 13rem minmax(0, 1fr);
+    }
+
+    aside > :global(.timing) { grid-template-columns: minmax(0, 1fr) 10rem; align-items: center; }
+    .salt { grid-template-columns: 5.5rem minmax(0, 1fr); }
+    .scoops { flex-wrap: wrap; gap: 0; }
+    .scoops svg { width: 0.9rem; }
+    .scoops span { width: 100%; }
+    #throw { min-height: 2.5rem; padding: 0; }
+    #throw span { display: none; }
+    .choices { grid-column: 1 / -1; }
+  }
 }

@@ -11,7 +11,6 @@ pub view FiringScreen() {
   <main on.mount={Window.scroll("html", 0, 0)}>
     <KilnPicture/>
     <aside>
-      <SaveWarning/>
       <p class="lead">
         "Salt turns to vapor in the fire, and glazes the clay that it touches. "
         "The swinging damper steers it, so pick your moment."
@@ -23,6 +22,7 @@ pub view FiringScreen() {
       </ul>
       <Salt/>
       <SwingChart/>
+      <SaveWarning/>
     </aside>
   </main>
 }

@@ -5,10 +5,21 @@ section {
   border-top: 1px solid #3a2820;
 }
 
-svg { width: min(100%, 24rem); }
+svg { width: min(100%, 24rem); max-height: var(--chart-height); }
 text { fill: #b9a594; font-size: 11px; }
 polyline { fill: none; stroke: #74482c; stroke-width: 2; }
 
 .hint { fill: none; stroke: #52e5d0; stroke-width: 2; }
 .thrown { fill: #f7f4ee; }
 .now { fill: #f0a040; }
+
+@media (max-width: 56rem) and (orientation: portrait) {
+  section {
+    justify-items: center;
+    gap: 0;
+    padding: 0;
+    border: 0;
+  }
+
+  label { font-size: inherit; }
+}

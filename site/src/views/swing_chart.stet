@@ -11,7 +11,7 @@ fn x_at(tick: Int) -> F64 { 40.0 + 252.0 * F64(tick % swing_ticks) / swing_ticks
 fn y_at(tick: Int) -> F64 { 36.0 + 25.0 * draft.swing(tick) }
 
 pub view SwingChart() {
-  <section aria-label="Timing">
+  <section class="timing" aria-label="Timing">
     <svg
       viewBox="0 0 300 72"
       role="img"
