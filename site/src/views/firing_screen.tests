@@ -1,6 +1,6 @@
-import test_tabs { BrowserTab, css, open_blank_tab }
+import test_tabs { BrowserTab, css, open_blank_tab, wait }
 
-import ../helpers { open_game }
+import ../helpers { open_game, scoops_left }
 
 with test_tabs
 
@@ -50,4 +50,28 @@ test "they're in view on a screen of any shape, from a phone's up, and the kiln 
       expect tab.bounding_box(css("#kiln")).width.is_near(kiln_width(F64(width), F64(height)), 0.1)
     }
   }
+}
+
+fn scroll_down(tab: BrowserTab) {
+  tab.scroll_by(css("main"), 0.0, 300.0)
+  wait(500ms)
+  expect tab.bounding_box(css("header")).y < 0.0
+}
+
+test "Back and then Forward, from results that were scrolled down, shows the whole kiln" {
+  set_time_limit(120s)
+  tab = open_game("/?kiln=7")
+  tab.resize(360, 640)
+  tab.click("Kiln after")
+  wait(1s)
+  for _ in 0..6 { tab.click("Throw salt") }
+  wait(8s)
+  expect tab.count(css(".grade")) == 7
+  scroll_down(tab)
+  tab.back()
+  wait(1s)
+  tab.forward()
+  wait(1s)
+  expect tab.has_text(css("#kiln-name"), "Kiln 8") and scoops_left(tab) == "6 scoops left"
+  expect_essentials_in_view(tab, 360, 640)
 }
