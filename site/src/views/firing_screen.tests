@@ -75,3 +75,36 @@ test "Back and then Forward, from results that were scrolled down, shows the who
   expect tab.has_text(css("#kiln-name"), "Kiln 8") and scoops_left(tab) == "6 scoops left"
   expect_essentials_in_view(tab, 360, 640)
 }
+
+test "every new firing starts at the top of the page, wherever any kiln was scrolled to" {
+  set_time_limit(5m)
+  tab = open_game()
+  tab.resize(320, 568)
+  ways = [
+    "r",
+    "Start over",
+    "reload",
+    "Kiln after",
+    "back",
+    "forward",
+    "Kiln before",
+    "link",
+    "back",
+    "forward",
+  ]
+  for way in ways {
+    tab.press("space")
+    scroll_down(tab)
+    match way {
+      "r" => tab.press("r")
+      "reload" => tab.reload()
+      "link" => tab.visit("/?kiln=2")
+      "back" => tab.back()
+      "forward" => tab.forward()
+      else => tab.click(way)
+    }
+
+    wait(1s)
+    expect (way, scoops_left(tab), tab.bounding_box(css("html")).y) == (way, "3 scoops left", 0.0)
+  }
+}
