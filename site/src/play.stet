@@ -64,6 +64,7 @@ pub fn open_kiln() {
 
 pub fn start_over() {
   @game = Game(@current)
+  window.scroll_to(0, 0)
   ready_to_throw()
 }
 
@@ -80,11 +81,20 @@ pub fn is_ready_to_throw() -> Bool { Window.find("#throw", "").any(((_, has_focu
 pub fn can_move_by(step: Int) -> Bool { KilnNumber.of(@current.number + step) is not none }
 
 pub fn move_by(step: Int) {
-  if not can_move_by(step) { return }
+  if can_move_by(step) { router.push("?kiln={@current.number + step}") }
+}
 
-  // Back restores the scroll that a kiln was left at, though it starts a new firing.
+// Back, Forward and a reload start a new firing, but Stet restores the scroll that the kiln was
+// left at, and keeps trying while the page is too short for it. So give it room to finish, and undo
+// that before the next frame is painted.
+task undo_restored_scroll {
+  restart on @addressed
+
+  style = document.document_element.style
+  style.set_property("min-height", "10000vh")
+  _ = await Window.next_frame()
+  _ = style.remove_property("min-height")
   window.scroll_to(0, 0)
-  router.push("?kiln={@current.number + step}")
 }
 
 task follow_address {

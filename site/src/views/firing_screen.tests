@@ -108,3 +108,16 @@ test "every new firing starts at the top of the page, wherever any kiln was scro
     expect (way, scoops_left(tab), tab.bounding_box(css("html")).y) == (way, "3 scoops left", 0.0)
   }
 }
+
+test "a reload starts at the top, from results that were scrolled further than a firing can be" {
+  set_time_limit(120s)
+  tab = open_game()
+  tab.resize(320, 568)
+  for _ in 0..3 { tab.click("Throw salt") }
+  wait(8s)
+  scroll_down(tab)
+  tab.reload()
+  wait(1s)
+  expect scoops_left(tab) == "3 scoops left" and tab.bounding_box(css("html")).y == 0.0
+  expect tab.bounding_box(css("html")).height < 568.0 + 300.0
+}
