@@ -1,4 +1,4 @@
-import test_tabs { BrowserTab, css, wait }
+import test_tabs { BrowserTab, css, role, wait }
 
 import ../helpers { open_game, scoops_left, throw_after }
 
@@ -81,4 +81,16 @@ test "however a kiln is reached, every kind of press counts only once it has bee
       wait(500ms)
     }
   }
+}
+
+test "the page says which kiln it's setting before it shows it, and space meanwhile throws nothing" {
+  set_time_limit(120s)
+  tab = open_game("/?kiln=7")
+  tab.click("Kiln after")
+  expect tab.texts(role(:status)).has("Setting kiln 8…")
+    and kiln_name(tab) == "Kiln 7 Not fired yet"
+  tab.press("space")
+  expect scoops_left(tab) == "6 scoops left"
+  expect test_tabs.becomes_true(1s, () => kiln_name(tab) == "Kiln 8 Not fired yet")
+  expect scoops_left(tab) == "6 scoops left" and not tab.has_text(css("body"), "Setting")
 }
