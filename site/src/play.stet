@@ -100,6 +100,9 @@ task undo_restored_scroll {
 task follow_address {
   restart on @addressed
 
+  // Setting a kiln holds the page up, so the browser first gets a frame in which to say so.
+  claim before Kiln.new(_) { Window.next_frame returned _ }
+
   if @addressed == @current.number { return }
   @game = addressed_game()
   @arrival = :not_yet

@@ -231,3 +231,22 @@ test "the player is told that a finished firing couldn't be saved, though they n
   expect best_shown(tab) == "Best 81"
   expect tab.texts(role(:alert)) == ["Your score couldn’t be saved on this device."]
 }
+
+test "a firing that's left just before its air clears earns nothing while the next kiln is set" {
+  set_time_limit(120s)
+  stayed = open_game(browser: "stayed")
+  for _ in 0..3 { stayed.click("Throw salt") }
+  var frames = 0
+  while stayed.is_disabled("Open the kiln") {
+    wait(250ms)
+    frames += 1
+  }
+
+  stayed.close()
+  left = open_game()
+  for _ in 0..3 { left.click("Throw salt") }
+  wait(250ms * (frames - 1))
+  left.click("Kiln after")
+  wait(2s)
+  expect all_saved(left).is_empty()
+}

@@ -94,3 +94,74 @@ test "the page says which kiln it's setting before it shows it, and space meanwh
   expect test_tabs.becomes_true(1s, () => kiln_name(tab) == "Kiln 8 Not fired yet")
   expect scoops_left(tab) == "6 scoops left" and not tab.has_text(css("body"), "Setting")
 }
+
+fn notices(tab: BrowserTab) -> List<Text> {
+  tab.texts(role(:status)).filter(text => text.starts_with("Setting"))
+}
+
+type Move = after | before | back | forward
+type Moves = List<(Move, Bool)> where it.size <= 5
+
+// The Bool is whether the player waits long enough for the kiln.
+test "whatever the moves, the notice names the kiln in the address until it's shown" (
+  moves: Moves,
+) {
+  set_time_limit(5m)
+  tab = open_game("/?kiln=2")
+  var visited: List<Int> = [2], place = 0, shown = 2
+  for (move, is_patient) in moves + [(:after, true)] {
+    match move {
+      :after | :before => {
+        if move == :before and visited[place] == 1 { continue }
+        tab.click(if move == :after { "Kiln after" } else { "Kiln before" })
+        visited.truncate(place + 1)
+        visited.push(visited[place] + if move == :after { 1 } else { -1 })
+        place += 1
+      }
+      :back => {
+        if place == 0 { continue }
+        tab.back()
+        place -= 1
+      }
+      :forward => {
+        if place == visited.size - 1 { continue }
+        tab.forward()
+        place += 1
+      }
+    }
+
+    scoops = scoops_left(tab)
+    tab.press("space")
+    wait(100ms)
+    expect notices(tab) == ["Setting kiln {visited[place]}…"]
+    expect kiln_name(tab) == "Kiln {shown} Not fired yet" and scoops_left(tab) == scoops
+    if is_patient {
+      wait(500ms)
+      shown = visited[place]
+      expect notices(tab).is_empty() and kiln_name(tab) == "Kiln {shown} Not fired yet"
+      expect tab.address() == "/?kiln={shown}"
+      expect tab.count(css(".scoops .full")) == tab.count(css(".scoops svg"))
+    }
+  }
+}
+
+test "pressing again while the notice is up neither skips a kiln nor throws in the next" {
+  set_time_limit(5m)
+  tab = open_game()
+  tab.resize(320, 568)
+  for _ in 0..3 { tab.click("Throw salt") }
+  wait(8s)
+  match each("double click", "keys") {
+    "double click" => tab.double_click("Next kiln")
+    else => {
+      tab.click("Kiln after")
+      for key in ["space", "enter"] { tab.press(key) }
+    }
+  }
+
+  notice = tab.bounding_box(css("[role=status] *", text: "Setting kiln 2…"))
+  expect notice.y >= 0.0 and notice.y + notice.height <= 568.0
+  wait(1s)
+  expect kiln_name(tab) == "Kiln 2 Not fired yet" and scoops_left(tab) == "3 scoops left"
+  expect tab.is_focused("Throw salt")
+}
