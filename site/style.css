@@ -43,6 +43,24 @@ h3 {
   margin: 0;
 }
 
+.setting {
+  position: fixed;
+  inset: 30% 0 auto;
+  z-index: 1;
+  display: flex;
+  justify-content: center;
+  pointer-events: none;
+}
+
+.setting span {
+  padding: 0.75rem 1.5rem;
+  border: 1px solid #74482c;
+  border-radius: var(--radius);
+  background: #140c0a;
+  color: #f6dfc0;
+  font: 1.4rem var(--font-heading);
+}
+
 .finish-bare { background: #e2cbac; }
 .finish-thin { background: #c98d55; }
 .finish-gloss { background: #3f6fd0; }

@@ -62,8 +62,8 @@ fn press_key(event: KeyEvent) {
 
 fn command_for(event: KeyEvent) -> Command? {
   // A key that's held down is still one press, though a browser would click a button at each
-  // repeat.
-  if event.repeat {
+  // repeat. While a kiln is being set, the focus is still on the button that led to it.
+  if event.repeat or play.is_setting {
     if event.key is " " | "Enter" { event.prevent_default() }
     return none
   }
@@ -81,6 +81,10 @@ view Page() {
       <KilnPicker/>
       <SoundButton/>
     </header>
+    // A screen reader announces a status only if it was there before its words.
+    <p class="setting" role="status">
+      if play.is_setting { <span>"Setting kiln {play.addressed}…"</span> }
+    </p>
     if play.is_open { <ResultsScreen/> } else { <FiringScreen key={play.current.number}/> }
   </div>
 }

@@ -14,3 +14,9 @@ pub fn throw_after(tab: BrowserTab, time: Duration) {
   wait(time)
   tab.click("Throw salt")
 }
+
+// Returns just after the kiln in the address is shown, before its first tick.
+pub fn wait_for_kiln(tab: BrowserTab) {
+  expect test_tabs.becomes_true(1s, () => tab.count(css(".setting span")) == 0)
+  wait(1ms)
+}

@@ -13,13 +13,16 @@ const tick_ms = 1000.0 / draft.ticks_per_second
 // A hidden tab gets no frames, and the kiln waits for it.
 const longest_frame_ms = 250.0
 
-live addressed: KilnNumber = KilnNumber.of(router.query("kiln")?.to_int() else 1) else 1
+// How long a screen reader has to hear which kiln is being set, before the page is held up.
+const time_to_announce = 150ms
+
+pub live addressed: KilnNumber = KilnNumber.of(router.query("kiln")?.to_int() else 1) else 1
 
 var game = addressed_game()
 pub var shows_hints = false
 
 // How this kiln came into view. The time is on the clock that stamps events.
-type Arrival = with_the_page | not_yet | at(F64)
+type Arrival = with_the_page | being_set | being_painted | at(F64)
 
 var arrival = Arrival.with_the_page
 
@@ -29,6 +32,7 @@ pub live is_open = @game.is_open
 pub live scores = @game.scores()
 pub live total = @game.total()
 pub live can_open = @game.can_open()
+pub live is_setting = @arrival is :being_set
 
 fn addressed_game() -> Game { Game(Kiln(@addressed)) }
 
@@ -42,7 +46,7 @@ pub fn throw_salt(pressed_at: F64) {
 fn was_in_view(time: F64) -> Bool {
   match @arrival {
     :with_the_page => true
-    :not_yet => false
+    :being_set | :being_painted => false
     :at(shown) => time > shown
   }
 }
@@ -62,8 +66,10 @@ pub fn open_kiln() {
   sounds.ring(@scores)
 }
 
-pub fn start_over() {
-  @game = Game(@current)
+pub fn start_over() { begin(Game(@current)) }
+
+fn begin(take fresh: Game) {
+  @game = fresh
   window.scroll_to(0, 0)
   ready_to_throw()
 }
@@ -78,10 +84,10 @@ pub fn ready_to_throw() { Window.focus("throw") }
 
 pub fn is_ready_to_throw() -> Bool { Window.find("#throw", "").any(((_, has_focus)) => has_focus) }
 
-pub fn can_move_by(step: Int) -> Bool { KilnNumber.of(@current.number + step) is not none }
+pub fn can_move_by(step: Int) -> Bool { KilnNumber.of(@addressed + step) is not none }
 
 pub fn move_by(step: Int) {
-  if can_move_by(step) { router.push("?kiln={@current.number + step}") }
+  if can_move_by(step) { router.push("?kiln={@addressed + step}") }
 }
 
 // Back, Forward and a reload start a new firing, but Stet restores the scroll that the kiln was
@@ -103,30 +109,29 @@ task follow_address {
   // Setting a kiln holds the page up, so the browser first gets a frame in which to say so.
   claim before Kiln.new(_) { Window.next_frame returned _ }
 
-  if @addressed == @current.number { return }
-  @game = addressed_game()
-  @arrival = :not_yet
-  @shows_hints = false
-  ready_to_throw()
-}
-
-task await_first_frame {
-  run while @arrival is :not_yet
-
-  // The frame's own time can be from before the kiln was set.
+  if @arrival is :with_the_page and @addressed == @current.number { return }
+  @arrival = :being_set
   _ = await Window.next_frame()
+  await sleep(time_to_announce)
+  _ = await Window.next_frame()
+  begin(addressed_game())
+  @shows_hints = false
+  @arrival = :being_painted
+
+  // The notice is on the screen until this frame has been painted, and a timer runs after that.
+  await sleep(0ms)
   @arrival = :at(window.performance.now())
 }
 
 task open_when_spent {
-  run while @can_open and @firing.scoops_left() == 0
+  run while @can_open and @game.is_finished() and not @is_setting
 
   await sleep(700ms)
   open_kiln()
 }
 
 task burn {
-  run while not @is_open
+  run while not @is_open and not @is_setting
 
   var last_frame = await Window.next_frame()
 

@@ -1,6 +1,6 @@
 import test_tabs { BrowserTab, TabStorageArea, css, role, wait }
 
-import ./helpers { open_game, scoops_left, throw_after }
+import ./helpers { open_game, scoops_left, throw_after, wait_for_kiln }
 
 with test_tabs
 
@@ -117,6 +117,7 @@ fn first_two_bests(tab: BrowserTab) -> List<Text> {
   tab.visit("/")
   first = best_shown(tab)
   tab.click("Kiln after")
+  wait_for_kiln(tab)
   [first, best_shown(tab)]
 }
 
@@ -181,7 +182,7 @@ test "the player is told of a score that can't be saved, and it's saved with the
   expect tab.is_visible(warning) and best_shown(tab) == "Best 21"
   tab.set_storage_full(false)
   tab.click("Next kiln")
-  wait(1ms)
+  wait_for_kiln(tab)
   fire_at_once(tab)
   expect not tab.is_visible(warning)
   expect first_two_bests(tab) == ["Best 21", "Best 28"]
@@ -199,13 +200,9 @@ test "however a finished firing is left, its score is saved, and for no other ki
   set_time_limit(5m)
   way = each("Start over", "Kiln before", "back", "forward", "link", "close")
   tab = open_game()
-  for _ in 0..2 {
-    tab.click("Kiln after")
-    wait(1s)
-  }
-
+  for _ in 0..2 { tab.click("Kiln after") }
   tab.back()
-  wait(1ms)
+  wait_for_kiln(tab)
   for _ in 0..3 { tab.click("Throw salt") }
   wait_for_clear_air(tab)
   match way {

@@ -7,8 +7,7 @@ import ./save_warning { SaveWarning }
 import ./swing_chart { SwingChart }
 
 pub view FiringScreen() {
-  // On a phone, the player has scrolled down through the results to get here.
-  <main on.mount={Window.scroll("html", 0, 0)}>
+  <main>
     <KilnPicture/>
     <aside>
       <p class="lead">

@@ -1,6 +1,6 @@
 import test_tabs { BrowserTab, css, role, wait }
 
-import ../helpers { open_game, scoops_left, throw_after }
+import ../helpers { open_game, scoops_left, throw_after, wait_for_kiln }
 
 with test_tabs
 
@@ -38,6 +38,7 @@ test "a kiln's best score outlasts a worse firing and a reload" {
   for _ in 0..3 { tab.click("Throw salt") }
   wait(8s)
   tab.click("Next kiln")
+  wait_for_kiln(tab)
   expect kiln_name(tab) == "Kiln 2 Not fired yet" and tab.is_focused("Throw salt")
   tab.click("Kiln before")
   tab.reload()
@@ -78,8 +79,11 @@ test "however a kiln is reached, every kind of press counts only once it has bee
       tab.click("Throw salt")
       tab.tap(css("#kiln"))
       expect scoops_left(tab) == expected
-      wait(500ms)
+      wait_for_kiln(tab)
+      expect scoops_left(tab) == expected
     }
+
+    tab.press("r")
   }
 }
 
@@ -99,50 +103,38 @@ fn notices(tab: BrowserTab) -> List<Text> {
   tab.texts(role(:status)).filter(text => text.starts_with("Setting"))
 }
 
-type Move = after | before | back | forward
-type Moves = List<(Move, Bool)> where it.size <= 5
+fn in_address(tab: BrowserTab) -> Text { tab.address().strip_prefix("/?kiln=") else "1" }
 
-// The Bool is whether the player waits long enough for the kiln.
-test "whatever the moves, the notice names the kiln in the address until it's shown" (
-  moves: Moves,
-) {
+type Move = after | before | back | forward
+
+test "after any two quick moves, the notice names the kiln in the address until that's shown" {
   set_time_limit(5m)
-  tab = open_game("/?kiln=2")
-  var visited: List<Int> = [2], place = 0, shown = 2
-  for (move, is_patient) in moves + [(:after, true)] {
+  (first, second) = (each(Move.all), each(Move.all))
+
+  // A move of the page's own leaves nothing to go forward to.
+  if first is :after | :before and second == :forward { return }
+  tab = open_game()
+  for _ in 0..4 { tab.click("Kiln after") }
+  for _ in 0..2 { tab.back() }
+  wait_for_kiln(tab)
+  tab.press("space")
+  for move in [first, second] {
     match move {
-      :after | :before => {
-        if move == :before and visited[place] == 1 { continue }
-        tab.click(if move == :after { "Kiln after" } else { "Kiln before" })
-        visited.truncate(place + 1)
-        visited.push(visited[place] + if move == :after { 1 } else { -1 })
-        place += 1
-      }
-      :back => {
-        if place == 0 { continue }
-        tab.back()
-        place -= 1
-      }
-      :forward => {
-        if place == visited.size - 1 { continue }
-        tab.forward()
-        place += 1
-      }
+      :after => tab.click("Kiln after")
+      :before => tab.click("Kiln before")
+      :back => tab.back()
+      :forward => tab.forward()
     }
 
-    scoops = scoops_left(tab)
     tab.press("space")
     wait(100ms)
-    expect notices(tab) == ["Setting kiln {visited[place]}…"]
-    expect kiln_name(tab) == "Kiln {shown} Not fired yet" and scoops_left(tab) == scoops
-    if is_patient {
-      wait(500ms)
-      shown = visited[place]
-      expect notices(tab).is_empty() and kiln_name(tab) == "Kiln {shown} Not fired yet"
-      expect tab.address() == "/?kiln={shown}"
-      expect tab.count(css(".scoops .full")) == tab.count(css(".scoops svg"))
-    }
+    expect notices(tab) == ["Setting kiln {in_address(tab)}…"]
+    expect kiln_name(tab) == "Kiln 3 Not fired yet" and scoops_left(tab) == "3 scoops left"
   }
+
+  wait(500ms)
+  expect notices(tab).is_empty() and kiln_name(tab) == "Kiln {in_address(tab)} Not fired yet"
+  expect tab.count(css(".scoops .full")) == tab.count(css(".scoops svg"))
 }
 
 test "pressing again while the notice is up neither skips a kiln nor throws in the next" {
@@ -164,4 +156,11 @@ test "pressing again while the notice is up neither skips a kiln nor throws in t
   wait(1s)
   expect kiln_name(tab) == "Kiln 2 Not fired yet" and scoops_left(tab) == "3 scoops left"
   expect tab.is_focused("Throw salt")
+}
+
+test "two quick clicks of Kiln after move on by two kilns" {
+  tab = open_game()
+  tab.double_click("Kiln after")
+  wait_for_kiln(tab)
+  expect tab.address() == "/?kiln=3" and kiln_name(tab) == "Kiln 3 Not fired yet"
 }

@@ -45,7 +45,9 @@ pub view ResultsScreen() {
     <div class="row">
       <button on.click={play.start_over()}>"Fire it again"</button>
       if play.can_move_by(1) {
-        <button class="primary" on.click={play.move_by(1)}>"Next kiln"</button>
+        <button class="primary" disabled={play.is_setting} on.click={play.move_by(1)}>
+          "Next kiln"
+        </button>
       }
     </div>
   </main>

@@ -1,6 +1,6 @@
 import test_tabs { BrowserTab, css, wait }
 
-import ../helpers { open_game, scoops_left, throw_after }
+import ../helpers { open_game, scoops_left, throw_after, wait_for_kiln }
 import ../rules/forecast { Forecast }
 import ../rules/kiln { Kiln }
 
@@ -229,8 +229,10 @@ test "a keyboard alone can fire a kiln, look all around a pot, and go on" {
   wait(4.5s)
   expect shows_blue(tab)
   tab.press("enter")
+  wait_for_kiln(tab)
   tab_to(tab, "Kiln before", key: "shift+tab")
   tab.press("enter")
+  wait_for_kiln(tab)
   expect tab.address() == "/?kiln=1" and tab.is_focused("Throw salt")
 }
 
@@ -258,6 +260,7 @@ test "however the results are left on a phone, the kiln and its button are both 
       else => tab.click(way)
     }
 
+    wait_for_kiln(tab)
     for target in [css("#kiln"), css("#throw")] {
       box = tab.bounding_box(target)
       expect box.y >= 0.0 and box.y + box.height <= F64(height)

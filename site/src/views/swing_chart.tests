@@ -1,6 +1,6 @@
 import test_tabs { BrowserTab, css, wait }
 
-import ../helpers { open_game, scoops_left, throw_after }
+import ../helpers { open_game, scoops_left, throw_after, wait_for_kiln }
 
 with test_tabs
 
@@ -54,6 +54,7 @@ test "hints stay for another try, but don't give the next kiln away" {
   tab.click("Start over")
   expect tab.count(css("circle.hint")) == 3 and scoops_left(tab) == "3 scoops left"
   tab.click("Kiln after")
+  wait_for_kiln(tab)
   expect tab.count(css("circle.hint")) == 0 and not tab.is_checked(hints)
 }
 
