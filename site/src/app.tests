@@ -1,4 +1,5 @@
-import test_tabs { css, open_tab, wait }
+import sim
+import test_tabs { BrowserTab, css, open_tab, wait }
 
 import ./helpers { open_game, scoops_left }
 
@@ -134,4 +135,20 @@ test "whatever was clicked last, space throws as it goes down, and not again" {
   tab.key_repeat("space")
   tab.key_up("space")
   expect tab.count(css(".scoops .full")) == had - 1
+}
+
+fn press(tab: BrowserTab, way: Str) {
+  match way {
+    "kiln" => tab.click(css("#kiln"))
+    "button" => tab.click("Throw salt")
+    "tap" => tab.tap(css("#kiln"))
+    else => tab.press(way)
+  }
+}
+
+test "one press spends one scoop, and no more in the minute after it" {
+  set_time_limit(5m)
+  tab = open_game()
+  press(tab, each("kiln", "button", "space"))
+  sim.always(() => scoops_left(tab) == "2 scoops left", () => wait(60s))
 }
