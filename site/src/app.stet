@@ -11,14 +11,15 @@ import ./views/kiln_picker { KilnPicker }
 import ./views/kiln_picture
 import ./views/results_screen { ResultsScreen }
 
-// Only these three spend salt, and each claims to throw at most once. Nothing here says who calls
-// them.
+// Only these three spend salt, and each claims to throw at most once. They go through the function
+// that checks that their press is happening now.
 claim never uses Game.throw_salt except [
   press_key,
   firing_screen.press_button,
   kiln_picture.press_kiln,
 ]
 
+claim never uses Game.throw_salt except [play.throw_salt]
 claim never uses Firing.throw_scoop except [Game.throw_salt]
 
 // A Game can't change once it's open, and only starting over or moving to another kiln replaces it.
@@ -54,7 +55,7 @@ fn press_key(event: KeyEvent) {
 
   command = command_for(event) else return
   match command {
-    :throw_salt => play.throw_salt(event.time_stamp)
+    :throw_salt => play.throw_salt(event.handle, event.time_stamp)
     :start_over => play.start_over()
     :toggle_hints => play.toggle_hints()
   }

@@ -152,3 +152,27 @@ test "one press spends one scoop, and no more in the minute after it" {
   press(tab, each("kiln", "button", "space"))
   sim.always(() => scoops_left(tab) == "2 scoops left", () => wait(60s))
 }
+
+test "after any kind of press, nothing else that happens spends salt, however late" {
+  set_time_limit(5m)
+  tab = open_game()
+  press(tab, each("kiln", "button", "tap", "space", "enter"))
+  sim.always(
+    () => scoops_left(tab) == "2 scoops left",
+    () => {
+      for target in [css("#kiln"), css("#throw")] {
+        tab.hover(target)
+        tab.scroll_by(target, 0.0, 100.0)
+      }
+
+      tab.resize(800, 600)
+      wait(8s)
+
+      // A hidden tab runs its timers and no frames, so this takes no time.
+      tab.hide()
+      wait(24h)
+      tab.show()
+      wait(1s)
+    },
+  )
+}

@@ -36,11 +36,16 @@ pub live is_setting = @arrival is :being_set
 
 fn addressed_game() -> Game { Game(Kiln(@addressed)) }
 
-pub fn throw_salt(pressed_at: F64) {
+pub fn throw_salt(press: EventHandle, pressed_at: F64) {
+  claim before Game.throw_salt(_) { is_happening(press) returned true }
   claim after was_in_view(_) returned true { Game.throw_salt called }
 
+  if not is_happening(press) { panic("salt is thrown only while a press is being handled") }
   if was_in_view(pressed_at) and @game.throw_salt() { sounds.crackle(@firing.tick) }
 }
+
+// This is false after any wait, so a timer can't use a press again, and nor can it make one up.
+fn is_happening(press: EventHandle) -> Bool { browser.event_of(press) is not none }
 
 // Setting a kiln holds the page up, and presses that were meant for the last screen come afterward.
 fn was_in_view(time: F64) -> Bool {

@@ -29,7 +29,7 @@ pub view FiringScreen() {
 fn press_button(event: PointerEvent) {
   claim play.throw_salt called and Game.throw_salt.calls.size <= 1
 
-  play.throw_salt(event.time_stamp)
+  play.throw_salt(event.handle, event.time_stamp)
 }
 
 view Salt() {

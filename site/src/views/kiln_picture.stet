@@ -28,7 +28,7 @@ fn fit_to_screen(canvas: HTMLCanvasElement) {
 fn press_kiln(event: PointerEvent) {
   claim play.throw_salt called and Game.throw_salt.calls.size <= 1
 
-  play.throw_salt(event.time_stamp)
+  play.throw_salt(event.handle, event.time_stamp)
 }
 
 pub view KilnPicture() {
