@@ -7,6 +7,7 @@ main {
 
 aside {
   display: grid;
+  grid-template-columns: minmax(0, 1fr);
   gap: 1.4rem;
 }
 
@@ -44,6 +45,7 @@ aside {
 
 .salt {
   display: grid;
+  grid-template-columns: minmax(0, 1fr);
   gap: 0.6rem;
 }
 
@@ -117,7 +119,6 @@ aside {
     }
 
     aside > :global(:not(section)) { grid-column: 1 / -1; }
-    .salt { grid-template-columns: minmax(0, 1fr); }
     .choices { grid-template-columns: repeat(auto-fit, minmax(6rem, 1fr)); }
   }
 

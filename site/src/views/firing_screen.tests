@@ -43,7 +43,7 @@ test "they're in view on a screen of any shape, from a phone's up, and the kiln 
   if each("touch", "mouse") == "touch" { tab.add_touch_screen() }
   tab.set_frame_rate(4)
   tab.visit("/?kiln=999999")
-  for width in [320, 360, 395, 400, 515, 520, 568, 610, 740, 896, 897, 1920] {
+  for width in [320, 360, 395, 400, 515, 520, 568, 570, 610, 740, 896, 897, 1920] {
     for height in [360, 568, 609, 660, 740, 860, 900, 1024] {
       if width < 740 and height < 568 { continue }
       expect_essentials_in_view(tab, width, height)
