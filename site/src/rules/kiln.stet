@@ -1,6 +1,7 @@
 // A kiln is one puzzle. Its number decides its pots, their orders and how much salt there is.
 import random
 
+import ./clearance
 import ./firing { Firing }
 import ./grading { Score }
 import ./potter { Plan }
@@ -15,6 +16,7 @@ pub type Kiln {
   pub readonly plan: Plan,
 }
   claim vapor.has_room(@pots.map(pot => pot.disc))
+  claim clearance.all_stand_clear(@pots.map(pot => pot.disc))
   claim @plan.orders.size == @pots.size and @pots.size > 0
 
 // This seed gives a first kiln that shows each kind of route. Changing it changes every kiln.

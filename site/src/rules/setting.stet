@@ -1,10 +1,10 @@
 // Sets pots in the kiln at random, with room for the draft to pass between them.
 import random { Rng }
 
+import ./clearance
 import ./draft
 import ./geometry { Disc, Point, are_apart, kiln_radius }
 import ./vapor
-import ./vector
 
 pub type Form = bottle | jar | vase | gourd | crock | urn | flask
 
@@ -19,13 +19,14 @@ pub fn Pot.name(self) -> Text { "{@slip.name} {@form.name}" }
 pub type PotCount = Int where 1 <= it <= 7
 
 // With this much room between two pots, no wisp is in reach of both.
-const pot_gap = 2 * vapor.reach
+pub const pot_gap = 2 * vapor.reach
 const wall_gap = 520
-const flue_gap = 450
-const firebox_gap = 1000
+pub const flue_gap = 450
+pub const firebox_gap = 1000
 
 pub fn arrange(edit rng: Rng, count: PotCount) -> List<Pot> {
   claim result.size == count and vapor.has_room(result.map(pot => pot.disc))
+  claim clearance.all_stand_clear(result.map(pot => pot.disc))
 
   forms = rng.sample(Form.all, count)
   slips = rng.sample(Slip.all, Slip.all.size)
@@ -35,7 +36,7 @@ pub fn arrange(edit rng: Rng, count: PotCount) -> List<Pot> {
 
 // The discs are in order from the back of the kiln to the front.
 fn scatter(edit rng: Rng, count: PotCount) -> List<Disc> {
-  claim result.size == count and vapor.has_room(result)
+  claim result.size == count and vapor.has_room(result) and clearance.all_stand_clear(result)
 
   var discs = List<Disc>(), tries = 0
   while discs.size < count {
@@ -52,8 +53,15 @@ fn scatter(edit rng: Rng, count: PotCount) -> List<Disc> {
 }
 
 fn fits(disc: Disc, others: [Disc]) -> Bool {
-  vector.of(disc.center).length() < F64(kiln_radius - wall_gap - disc.radius)
+  wall_room(disc) > 0
     and are_apart(disc, draft.flue, flue_gap)
     and are_apart(disc, draft.firebox, firebox_gap)
     and others.all(other => are_apart(disc, other, pot_gap))
+}
+
+// This is 0 if the pot has just the least gap from the wall, and negative if it has less. It's a
+// difference of squares, so that nothing is rounded.
+pub fn wall_room(disc: Disc) -> Int {
+  furthest = kiln_radius - wall_gap - disc.radius
+  furthest * furthest.abs() - disc.center.squared_distance(Point { x: 0, y: 0 })
 }

@@ -1,5 +1,6 @@
 import ./coat
 import ./vapor { Wisp, WispNumber }
+import ./vector
 
 fn arranged(seed: Int, count: PotCount) -> List<Pot> {
   var rng = random.new(seed)

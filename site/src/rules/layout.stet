@@ -1,0 +1,134 @@
+// How a kiln is set: where each pot stands, and how far it's turned.
+import ./clearance
+import ./coat { Strip, strip_count }
+import ./draft
+import ./geometry { Disc, Point, are_apart }
+import ./setting
+import ./vapor
+
+const most_moved = 2
+
+// A pot that's put down this near to its own place goes back there.
+const home_reach = 200
+
+// `home` is the pot's own place, and `turn` is in strips, clockwise as seen from above.
+pub data Place { home: Disc, disc: Disc, turn: Strip = 0 }
+
+pub fn Place.is_moved(self) -> Bool {
+  claim result == (@disc.center.x != @home.center.x or @disc.center.y != @home.center.y)
+
+  @disc.center != @home.center
+}
+
+// Where the pot would end up if it were put down at this point.
+pub fn Place.landing(self, at: Point) -> Disc {
+  claim result.radius == @home.radius
+  claim result.center == if clearance.is_by(@home.center, at) { @home.center } else { at }
+
+  if at.squared_distance(@home.center) <= home_reach * home_reach { return @home }
+  Disc { ..@home, center: at }
+}
+
+pub type Refusal = two_are_moved | wall | flue | firebox | pot(index: Int)
+
+pub type Layout { pub readonly places: List<Place> }
+  // However the player sets a kiln, every pot stands clear and at most two are moved.
+  claim clearance.all_stand_clear(@places.map(place => place.disc))
+  claim @places.count(place => place.is_moved()) <= 2
+  // The pots keep their sizes and their own places, so they can always be put back.
+  claim every place in @places { place.disc.radius == place.home.radius }
+  claim clearance.all_stand_clear(@places.map(place => place.home))
+  claim every method {
+    @places.map(place => place.home) == (old @places).map(place => place.home)
+  }
+
+// The kiln's own setting.
+pub fn Layout.new(homes: [Disc]) -> Layout {
+  proved require clearance.all_stand_clear(homes)
+  claim result.places == homes.map(home => Place { home, disc: home, turn: 0 })
+
+  Layout { places: homes.map(home => Place { home, disc: home }) }
+}
+
+pub fn Layout.discs(self) -> List<Disc> {
+  claim result == @places.map(place => place.disc) and vapor.has_room(result)
+
+  @places.map(place => place.disc)
+}
+
+// Why a pot can't be put down at this point, or none if it can.
+pub fn Layout.refusal(self, index: Int, at: Point) -> Refusal? {
+  require 0 <= index < @places.size
+  spec landed = @places[index].landing(at)
+  spec is_third = landed != @places[index].home
+    and not @places[index].is_moved()
+    and @places.count(place => place.is_moved()) == 2
+
+  // No fair move is refused, and the reason that's given is true.
+  claim match result {
+    none => not is_third
+      and clearance.is_clear_of_kiln(landed)
+      and (every i, other in @places { i == index or clearance.is_clear_of(landed, other.disc) })
+    some(:two_are_moved) => is_third
+    some(:wall) => not clearance.is_clear_of_wall(landed)
+    some(:flue) => not clearance.is_clear_of_flue(landed)
+    some(:firebox) => not clearance.is_clear_of_firebox(landed)
+    some(:pot(i)) =>
+      i != index and @places.get(i) is some(other) and not clearance.is_clear_of(landed, other.disc)
+  }
+
+  place = @places[index]
+  disc = place.landing(at)
+  is_first_move = disc != place.home and not place.is_moved()
+  if is_first_move and @places.count(other => other.is_moved()) >= most_moved {
+    return :two_are_moved
+  }
+
+  if setting.wall_room(disc) < 0 { return :wall }
+  if not are_apart(disc, draft.flue, setting.flue_gap) { return :flue }
+  if not are_apart(disc, draft.firebox, setting.firebox_gap) { return :firebox }
+  for i, other in @places {
+    if i != index and not are_apart(disc, other.disc, setting.pot_gap) { return :pot(i) }
+  }
+
+  none
+}
+
+// If the move is refused, the pot stays where it was.
+pub fn Layout.put_down(edit self, index: Int, at: Point) {
+  require 0 <= index < @places.size
+  claim @places.size == old @places.size
+  claim every i, was in old @places {
+    is_put_down = i == index and old @refusal(index, at) is none
+    @places[i] == if is_put_down { Place { ..was, disc: was.landing(at) } } else { was }
+  }
+
+  if @refusal(index, at) is none { @places[index].disc = @places[index].landing(at) }
+}
+
+// A negative number of strips turns it anticlockwise.
+pub fn Layout.turn(edit self, index: Int, strips: Int) {
+  require 0 <= index < @places.size
+  claim @places.size == old @places.size
+  claim every i, was in old @places {
+    @places[i].disc == was.disc
+      and @places[i].turn == (was.turn + if i == index { strips } else { 0 }).floor_mod(30)
+  }
+
+  @places[index].turn = (@places[index].turn + strips).floor_mod(strip_count)
+}
+
+// Puts every pot in its own place, turned by this much.
+pub fn Layout.put_back(edit self, turns: [Strip]) {
+  require turns.size == @places.size
+  claim @is_unmoved_with(turns)
+
+  for i, edit place in @places {
+    place.disc = place.home
+    place.turn = turns[i]
+  }
+}
+
+pub fn Layout.is_unmoved_with(self, turns: [Strip]) -> Bool {
+  @places.map(place => place.turn) == turns and not @places.any(place => place.is_moved())
+}
