@@ -6,6 +6,13 @@ import ./scorecard
 // the third that's opposite.
 pub data Order { first_strip: Strip }
 
+// The band and the dots turn with their pot, which is clockwise as seen from above.
+pub fn Order.turned(self, strips: Strip) -> Order {
+  claim result.first_strip == (@first_strip + strips) % 30
+
+  Order { first_strip: (@first_strip + strips) % strip_count }
+}
+
 pub type Wish = gloss | bare | either
 
 pub fn Order.wish_for(self, strip: Strip) -> Wish {
@@ -54,6 +61,29 @@ pub fn score(order: Order, glaze: Coat) -> Score {
   max(0, points)
 }
 
+// The score under whichever order suits this coat best. It's many times quicker than trying each,
+// since turning an order by one strip changes what's wished of only four.
+pub fn best_score(glaze: Coat) -> Int {
+  finishes = glaze.map(finish_of)
+  first = Order { first_strip: 0 }
+  var points = 0
+  for strip in 0..strip_count { points += points_for(first.wish_for(strip), finishes[strip]) }
+
+  var best = max(0, points)
+  for start in 0..strip_count {
+    points += gain(:gloss, finishes[(start + 10) % strip_count]) - gain(:gloss, finishes[start])
+    points += gain(:bare, finishes[(start + 25) % strip_count])
+      - gain(:bare, finishes[(start + 15) % strip_count])
+    best = max(best, points)
+  }
+
+  best
+}
+
+fn gain(wish: Wish, finish: Finish) -> Int {
+  points_for(wish, finish) - points_for(:either, finish)
+}
+
 pub table Flaw | remark: Str {
   bare_patch   | "Bare patches."
   thin_patch   | "Thin in places."
@@ -91,6 +121,8 @@ pub table Grade | label: Str {
   spoiled       | "Spoiled"
 }
 
+pub const good_from = 70
+
 pub table grade_of(points: Score) -> Grade {
   90..=100 => :prize
   70..=89  => :good
@@ -101,6 +133,7 @@ pub table grade_of(points: Score) -> Grade {
 claim every points: Score {
   (grade_of(points) == :spoiled) == (points < 40)
     and (grade_of(points) == :good) == (70 <= points < 90)
+    and (grade_of(points) is :good | :prize) == (points >= good_from)
     and (grade_of(points) == :prize) == (points >= 90)
 }
 

@@ -47,6 +47,17 @@ test "each kind of flaw is named once" {
   expect flaws(front, glazed(0, 30, runny)) == [:stray_glaze, :drips]
 }
 
+test "the best score is the highest that any order gives" (
+  first: Strip,
+  changes: List<(Strip, Finish)>,
+) {
+  var glaze = glazed(first, 10, glossy)
+  for (strip, finish) in changes { glaze[strip] = [0, 5_000, glossy, runny][Int(finish)] }
+
+  scores = List.filled_by(strip_count, turn => Int(score(front.turned(turn), glaze)))
+  expect best_score(glaze) == scores.max()
+}
+
 test "grades change at 40, 70 and 90" {
   scores: List<Score> = [39, 40, 69, 70, 89, 90]
   expect scores.map(grade_of) == [:spoiled, :flawed, :flawed, :good, :good, :prize]

@@ -7,7 +7,7 @@ import ./grading { Order, Score }
 import ./vapor
 
 // The potter thinks of throwing only at multiples of this tick.
-const ticks_between_choices = 30
+pub const ticks_between_choices = 30
 
 // A rehearsal follows this many wisps of each scoop, which is quicker and nearly as good.
 const rehearsal_wisps = 24
@@ -53,7 +53,7 @@ fn merit(coats: [Coat]) -> Int {
 }
 
 // Wisps don't affect one another, so the coats of several scoops simply add up.
-fn layered(scoops: [List<Coat>]) -> List<Coat> {
+pub fn layered(scoops: [List<Coat>]) -> List<Coat> {
   var total = List.filled(scoops[0].size, coat.bare_coat())
   for coats in scoops {
     for pot, glaze in coats {
