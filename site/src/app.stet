@@ -23,7 +23,8 @@ claim never uses Game.throw_salt except [play.throw_salt]
 claim never uses Firing.throw_scoop except [Game.throw_salt]
 
 // A Game can't change once it's open, and only starting over or moving to another kiln replaces it.
-claim never uses Game.new except [play.start_over, play.addressed_game]
+claim never uses Game.new except [play.addressed_game]
+claim never uses Game.again except [play.start_over]
 
 // One function opens the kiln, and the pots ring only as it does.
 claim never uses Game.open except [play.open_kiln]

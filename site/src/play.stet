@@ -71,7 +71,7 @@ pub fn open_kiln() {
   sounds.ring(@scores)
 }
 
-pub fn start_over() { begin(Game(@current)) }
+pub fn start_over() { begin(@game.again()) }
 
 fn begin(take fresh: Game) {
   @game = fresh

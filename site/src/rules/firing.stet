@@ -49,13 +49,13 @@ spec fn is_in_its_time(wisp: Wisp, throws: [Int], tick: Int) -> Bool {
     or (throws.last() is some(thrown_at) and 0 <= tick - thrown_at <= wisp.age < vapor.lifetime)
 }
 
-pub fn Firing.new(take pots: List<Disc>, scoops: ScoopCount) -> Firing {
+pub fn Firing.new(take pots: List<Disc>, scoops: ScoopCount, tick: Int = 0) -> Firing {
   require vapor.has_room(pots)
   proved require vapor.has_room(pots)
-  claim result.pots == pots
+  claim result.pots == pots and result.tick == tick
   claim result.scoops_left() == scoops and result.glaze() == 0
 
-  Firing { coats: List.filled(pots.size, coat.bare_coat()), pots, scoops }
+  Firing { coats: List.filled(pots.size, coat.bare_coat()), pots, scoops, tick }
 }
 
 pub fn Firing.scoops_left(self) -> Int { @scoops - @throws.size }

@@ -1,17 +1,45 @@
-// One try at a kiln, from lighting it to opening it. The page's handlers can change one only
-// through the functions here.
+// One try at a kiln, from setting or lighting it to opening it. The page's handlers can change one
+// only through the functions here.
+import ./coat
 import ./firing { Firing }
-import ./grading { Score }
+import ./geometry { Point }
+import ./grading { Order, Score }
 import ./kiln { Kiln }
+import ./layout { Layout }
+import ./par { Par }
 import ./scorecard
 
 pub type Game {
   pub readonly kiln: Kiln,
+  // Only a commission has this.
+  pub readonly par: Par?,
+  pub readonly layout: Layout,
+  // Until the kiln is lit, this only swings the damper.
   pub readonly firing: Firing,
+  // The throws of a commission's last try.
+  pub readonly last_throws: List<Int> = [],
+  pub readonly is_lit: Bool,
   pub readonly is_open: Bool = false,
 }
   // The pots and the salt are this kiln's own.
-  claim @firing.pots == @kiln.pots.map(pot => pot.disc) and @firing.scoops == @kiln.plan.throws.size
+  claim @layout.places.map(place => place.home) == @kiln.pots.map(pot => pot.disc)
+  claim @firing.pots == @layout.places.map(place => place.disc)
+  claim @firing.scoops == @kiln.plan.throws.size
+  // A plain kiln is lit from the start, with no pot moved or turned.
+  claim if @par is none {
+    @is_lit and every place in @layout.places { place.disc == place.home and place.turn == 0 }
+  }
+  // Par is never more than the kiln's salt.
+  claim if @par is some(way) {
+    way.throws.size <= @firing.scoops and way.turns.size == @kiln.pots.size
+  }
+  // No salt is thrown until the kiln is lit, and from then on no pot moves or turns.
+  claim @is_lit or is_untouched(@firing)
+  claim every method {
+    if old @is_lit { @is_lit and identical(@layout, old @layout) }
+  }
+  claim every method except [light] { @is_lit == old @is_lit }
+  claim every method { identical(@par, old @par) }
   // A kiln is never open before a throw, or with vapor in it.
   claim if @is_open { is_done(@firing) }
   // Nothing changes once it's open.
@@ -27,28 +55,113 @@ pub type Game {
     if is_spent(old @firing) { is_spent(@firing) and @firing.coats == old @firing.coats }
   }
 
+spec fn is_untouched(fired: Firing) -> Bool {
+  fired.throws.is_empty()
+    and fired.wisps.is_empty()
+    and fired.coats == List.filled(fired.pots.size, coat.bare_coat())
+}
+
 spec fn is_done(fired: Firing) -> Bool {
   fired.throws.size > 0 and every wisp in fired.wisps { wisp.load == 0 }
 }
 
 spec fn is_spent(fired: Firing) -> Bool { is_done(fired) and fired.throws.size == fired.scoops }
 
-pub fn Game.new(take kiln: Kiln) -> Game {
+pub fn Game.new(take kiln: Kiln, is_commission: Bool = false) -> Game {
   claim identical(result.kiln, kiln) and not result.is_open and result.firing.throws.is_empty()
+  claim result.is_commission() == is_commission and result.is_lit == not is_commission
+  claim every place in result.layout.places { place.disc == place.home and place.turn == 0 }
 
-  Game { firing: kiln.light(), kiln }
+  own = Layout(kiln.pots.map(pot => pot.disc))
+  Game {
+    par: if is_commission { par.find(kiln) } else { none },
+    firing: Firing(own.discs(), kiln.plan.throws.size),
+    layout: own,
+    is_lit: not is_commission,
+    kiln,
+  }
 }
 
-// Returns false if the kiln is open or the salt has run out.
+// Another try at the same kiln. A try in which nothing was thrown isn't worth remembering.
+pub fn Game.again(self) -> Game {
+  claim identical(result.kiln, @kiln) and not result.is_open and result.firing.throws.is_empty()
+  claim identical(result.par, @par) and identical(result.layout, @layout)
+  claim result.is_lit == (@par is none)
+
+  is_remembered = @is_commission() and not @firing.throws.is_empty()
+  Game {
+    ..self,
+    firing: Firing(@layout.discs(), @firing.scoops),
+    last_throws: if is_remembered { @firing.throws } else { @last_throws },
+    is_lit: not @is_commission(),
+    is_open: false,
+  }
+}
+
+pub fn Game.is_commission(self) -> Bool { @par is not none }
+
+// These four change nothing once the kiln is lit.
+pub fn Game.put_down(edit self, index: Int, at: Point) {
+  if @is_lit { return }
+  @layout.put_down(index, at)
+  @firing = Firing(@layout.discs(), @firing.scoops, tick: @firing.tick)
+}
+
+pub fn Game.turn(edit self, index: Int, strips: Int) {
+  if not @is_lit { @layout.turn(index, strips) }
+}
+
+pub fn Game.put_all_back(edit self) {
+  claim @is_lit or every place in @layout.places { place.disc == place.home and place.turn == 0 }
+
+  if @is_lit { return }
+  @layout.put_back(List.filled(@kiln.pots.size, 0))
+  @firing = Firing(@layout.discs(), @firing.scoops, tick: @firing.tick)
+}
+
+pub fn Game.set_as_potter(edit self) {
+  claim @is_lit or @potters_throws() is not none
+
+  if @is_lit { return }
+  way = @par else panic("only a commission is ever unlit")
+  @layout.put_back(way.turns)
+  @firing = Firing(@layout.discs(), @firing.scoops, tick: @firing.tick)
+}
+
+// It's none while the pots aren't set as the potter sets them.
+pub fn Game.potters_throws(self) -> List<Int>? {
+  claim if @par is some(way) {
+    is_potters = every i, place in @layout.places {
+      place.disc == place.home and place.turn == way.turns[i]
+    }
+
+    if is_potters { result == way.throws } else { result is none }
+  }
+
+  way = @par else return @kiln.plan.throws
+  if @layout.is_unmoved_with(way.turns) { way.throws } else { none }
+}
+
+// Fixes the setting, and starts the swing from its beginning.
+pub fn Game.light(edit self) {
+  claim @is_lit and identical(@layout, old @layout)
+  claim if old @is_lit { identical(self, old self) } else { @firing.tick == 0 }
+
+  if @is_lit { return }
+  @firing = Firing(@layout.discs(), @firing.scoops)
+  @is_lit = true
+}
+
+// Returns false if the kiln is unlit or open, or the salt has run out.
 pub fn Game.throw_salt(edit self) -> Bool {
-  claim result == (not old @is_open and old @firing.throws.size < @firing.scoops)
+  claim result == (@is_lit and not old @is_open and old @firing.throws.size < @firing.scoops)
   claim if result {
     @firing.throws == old @firing.throws + [@firing.tick] and not @is_open
   } else {
     identical(self, old self)
   }
 
-  not @is_open and @firing.throw_scoop()
+  @is_lit and not @is_open and @firing.throw_scoop()
 }
 
 // Returns true if this is the tick that finishes the firing.
@@ -90,14 +203,28 @@ pub fn Game.open(edit self) -> Bool {
   true
 }
 
+// Each pot's order, as the pot is now turned.
+pub fn Game.orders(self) -> List<Order> {
+  List.filled_by(@kiln.pots.size, i => @kiln.plan.orders[i].turned(@layout.places[i].turn))
+}
+
 pub fn Game.scores(self) -> List<Score> {
-  // Each pot is judged by its own order and its own coat.
+  // Each pot is judged by its own order, which turns with it, and its own coat.
   claim result.size == @kiln.pots.size
   claim every i in 0..result.size {
-    result[i] == max(0, scorecard.total(@kiln.plan.orders[i].first_strip, @firing.coats[i], 30))
+    first_strip = (@kiln.plan.orders[i].first_strip + @layout.places[i].turn) % 30
+    result[i] == max(0, scorecard.total(first_strip, @firing.coats[i], 30))
   }
 
-  @kiln.scores(@firing)
+  orders = @orders()
+  List.filled_by(orders.size, i => grading.score(orders[i], @firing.coats[i]))
+}
+
+// Whether this is a commission in which every pot is Good or better, whatever the mean.
+pub fn Game.is_filled(self) -> Bool {
+  claim result == (@par is not none and every points in @scores() { points >= 70 })
+
+  @is_commission() and @scores().all(points => points >= grading.good_from)
 }
 
 pub fn Game.total(self) -> Score {

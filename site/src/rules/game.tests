@@ -43,3 +43,71 @@ test "whatever is pressed, the coats are just those of the throws that counted" 
     for strip, grains in glaze { expect grains == scoops.sum(coats => coats[pot][strip]) }
   }
 }
+
+const jar = 1
+
+// The amber jar's own place in kiln 1 is 400 in front of this.
+const behind_jar = Point { x: -1539, y: -2625 }
+
+fn commission() -> Game { Game(Kiln(1), is_commission: true) }
+
+fn fire(edit game: Game, throws: [Int]) {
+  game.light()
+  for tick in 0..throws[throws.size - 1] + 400 {
+    if throws.has(tick) { expect game.throw_salt() }
+    _ = game.advance()
+  }
+
+  expect game.open()
+}
+
+test "a commission is filled only when every pot is Good, and a pot's order turns with it" {
+  var game = commission()
+  for (strips, jars_score, is_filled) in [(0, 44, false), (3, 65, false), (1, 70, true)] {
+    game.turn(jar, strips)
+    fire(edit game, [150, 420])
+    expect game.scores() == [100, jars_score, 85, 98] and game.is_filled() == is_filled
+    game = game.again()
+    expect not game.is_lit and game.last_throws == [150, 420]
+  }
+}
+
+test "the damper swings on as a pot is moved, and lighting starts it again and fixes the pots" {
+  var game = commission()
+  for _ in 0..100 { expect not game.advance() and not game.throw_salt() }
+
+  game.put_down(jar, behind_jar)
+  expect game.firing.tick == 100 and game.firing.pots[jar].center == behind_jar
+  game.light()
+  lit = copy game
+  game.put_down(jar, Point { x: -1539, y: -2725 })
+  game.turn(jar, 1)
+  game.put_all_back()
+  game.set_as_potter()
+  expect game == lit
+  fire(edit game, [150, 420])
+  expect game.scores() == [100, 70, 85, 98] and game.is_filled()
+}
+
+test "the potter's throws are given only while the setting is the potter's" {
+  var game = commission()
+  expect game.potters_throws() is none
+  game.put_down(jar, behind_jar)
+  game.set_as_potter()
+  expect game.potters_throws() == [30, 420]
+  game.turn(jar, 1)
+  expect game.potters_throws() is none
+  game.turn(jar, 29)
+  expect game.potters_throws() == [30, 420]
+  game.put_down(jar, behind_jar)
+  expect game.potters_throws() is none
+  game.put_all_back()
+  expect game == commission()
+}
+
+test "a plain firing fills no commission, however good it is" {
+  var game = Game(Kiln(1))
+  fire(edit game, [150, 420, 810])
+  expect game.total() == 96 and not game.is_filled()
+  expect game.again() == Game(Kiln(1))
+}

@@ -2,7 +2,6 @@
 import random
 
 import ./clearance
-import ./firing { Firing }
 import ./grading { Score }
 import ./potter { Plan }
 import ./setting { Pot, PotCount }
@@ -42,16 +41,6 @@ pub fn Kiln.new(number: KilnNumber) -> Kiln {
       return Kiln { number, pots, plan }
     }
   }
-}
-
-pub fn Kiln.light(self) -> Firing { Firing(@pots.map(pot => pot.disc), @plan.throws.size) }
-
-pub fn Kiln.scores(self, fired: Firing) -> List<Score> {
-  require @plan.orders.size == fired.coats.size
-  claim result.size == fired.pots.size
-  claim every i in 0..result.size { result[i] == grading.score(@plan.orders[i], fired.coats[i]) }
-
-  List.filled_by(fired.coats.size, i => grading.score(@plan.orders[i], fired.coats[i]))
 }
 
 pub fn Kiln.potters_score(self) -> Score { grading.mean(@plan.scores) }

@@ -1,33 +1,34 @@
 import ./draft
+import ./game { Game }
 import ./vapor
 import ./vector
 
-fn fired_with(kiln: Kiln, throws: [Int]) -> Firing {
-  var fired = kiln.light()
+fn fired_with(kiln: Kiln, throws: [Int]) -> Game {
+  var played = Game(kiln)
   for tick in 0..draft.swing_ticks + vapor.lifetime {
-    for _ in 0..throws.count(at => at == tick) { expect fired.throw_scoop() }
-    fired.advance()
+    for _ in 0..throws.count(at => at == tick) { expect played.throw_salt() }
+    _ = played.advance()
   }
 
-  fired
+  played
 }
 
 test "the potter's throws really earn the potter's scores" {
   kiln = Kiln(each(1, 2, 3, 5, 7, 999_999))
-  fired = fired_with(kiln, kiln.plan.throws)
-  expect fired.scoops_left() == 0 and fired.airborne() == 0
-  expect kiln.scores(fired) == kiln.plan.scores
+  played = fired_with(kiln, kiln.plan.throws)
+  expect played.firing.scoops_left() == 0 and played.firing.airborne() == 0
+  expect played.scores() == kiln.plan.scores
   expect kiln.plan.scores.all(points => points >= 70)
 }
 
 test "throwing all the salt at once does badly" {
   kiln = Kiln(each(1, 2, 7))
-  fired = fired_with(kiln, kiln.plan.throws.map(_ => kiln.plan.throws[0]))
-  expect grading.mean(kiln.scores(fired)) < 60
+  played = fired_with(kiln, kiln.plan.throws.map(_ => kiln.plan.throws[0]))
+  expect grading.mean(played.scores()) < 60
 }
 
 test "no wisp is ever inside a pot, and a strip gains glaze only from a wisp beside it" {
-  var fired = Kiln(7).light()
+  var fired = Game(Kiln(7)).firing
   for tick in 0..1000 {
     if tick % 140 == 0 { _ = fired.throw_scoop() }
     before = copy fired.coats
@@ -52,7 +53,8 @@ test "a kiln's number still gives the pots, orders and glaze that it always has"
   kiln = Kiln(number)
   facts = kiln.pots.flat_map(pot => [Int(pot.disc.center.x), pot.disc.center.y, pot.disc.radius])
     + kiln.plan.orders.map(order => Int(order.first_strip))
-    + fired_with(kiln, kiln.plan.throws).coats.flat_map(glaze => glaze.map(grains => Int(grains)))
+    + fired_with(kiln, kiln.plan.throws).firing.coats
+      .flat_map(glaze => glaze.map(grains => Int(grains)))
   var checksum = 0
   for fact in facts { checksum = (checksum * 31 + fact).floor_mod(1_000_000_007) }
 
