@@ -33,11 +33,12 @@ claim before sounds.ring(_) { Game.open returned true }
 // Only a tick finishes a firing, and the one function that runs a tick claims to note its score.
 claim never uses Game.advance except [play.advance]
 
-// Only a finished or opened firing's score is noted, and nothing else is saved but the sound's
+// Only a finished or opened firing is noted, and nothing else is saved but the sound's
 // switch.
 claim before records.note(played) { played.is_finished() or played.is_open }
 claim never uses records.save except [records.note]
-claim never uses Storage.set except [records.save, sounds.toggle]
+claim never uses records.save_fill except [records.note]
+claim never uses Storage.set except [records.save, records.save_fill, sounds.toggle]
 
 type Command = throw_salt | start_over | toggle_hints
 

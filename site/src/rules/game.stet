@@ -1,6 +1,7 @@
 // One try at a kiln, from setting or lighting it to opening it. The page's handlers can change one
 // only through the functions here.
 import ./coat
+import ./fills { Fill, Scoops }
 import ./firing { Firing }
 import ./geometry { Point }
 import ./grading { Order, Score }
@@ -220,11 +221,19 @@ pub fn Game.scores(self) -> List<Score> {
   List.filled_by(orders.size, i => grading.score(orders[i], @firing.coats[i]))
 }
 
-// Whether this is a commission in which every pot is Good or better, whatever the mean.
-pub fn Game.is_filled(self) -> Bool {
-  claim result == (@par is not none and every points in @scores() { points >= 70 })
+// It's none unless this is a commission in which every pot is Good or better, whatever the mean.
+pub fn Game.fill(self) -> Fill? {
+  claim (result is not none)
+    == (@par is not none and @firing.throws.size > 0 and every points in @scores() { points >= 70 })
+  claim if result is some(made) {
+    made.kiln == @kiln.number
+      and made.scoops == @firing.throws.size
+      and made.par == @par?.throws.size
+  }
 
-  @is_commission() and @scores().all(points => points >= grading.good_from)
+  way = try @par
+  if @scores().any(points => points < grading.good_from) { return none }
+  Fill { kiln: @kiln.number, scoops: try Scoops.of(@firing.throws.size), par: way.throws.size }
 }
 
 pub fn Game.total(self) -> Score {

@@ -66,7 +66,7 @@ test "a commission is filled only when every pot is Good, and a pot's order turn
   for (strips, jars_score, is_filled) in [(0, 44, false), (3, 65, false), (1, 70, true)] {
     game.turn(jar, strips)
     fire(edit game, [150, 420])
-    expect game.scores() == [100, jars_score, 85, 98] and game.is_filled() == is_filled
+    expect game.scores() == [100, jars_score, 85, 98] and (game.fill() is not none) == is_filled
     game = game.again()
     expect not game.is_lit and game.last_throws == [150, 420]
   }
@@ -86,7 +86,7 @@ test "the damper swings on as a pot is moved, and lighting starts it again and f
   game.set_as_potter()
   expect game == lit
   fire(edit game, [150, 420])
-  expect game.scores() == [100, 70, 85, 98] and game.is_filled()
+  expect game.scores() == [100, 70, 85, 98] and game.fill() == Fill { kiln: 1, scoops: 2, par: 2 }
 }
 
 test "the potter's throws are given only while the setting is the potter's" {
@@ -108,6 +108,6 @@ test "the potter's throws are given only while the setting is the potter's" {
 test "a plain firing fills no commission, however good it is" {
   var game = Game(Kiln(1))
   fire(edit game, [150, 420, 810])
-  expect game.total() == 96 and not game.is_filled()
+  expect game.total() == 96 and game.fill() is none
   expect game.again() == Game(Kiln(1))
 }
