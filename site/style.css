@@ -27,6 +27,12 @@ body,
   justify-content: space-between;
 }
 
+.title {
+  display: flex;
+  align-items: center;
+  gap: 0 1.5rem;
+}
+
 /* In an upright window that's nearly square, the controls under the kiln need this room. */
 @media (max-width: 56rem) and (orientation: portrait) and (height <= calc(85vw + 15rem)) {
   .game { padding-top: 0; }

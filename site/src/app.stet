@@ -40,7 +40,12 @@ claim never uses records.save except [records.note]
 claim never uses records.save_fill except [records.note]
 claim never uses Storage.set except [records.save, records.save_fill, sounds.toggle]
 
-type Command = throw_salt | start_over | toggle_hints
+type Command = throw_salt | light | start_over | toggle_hints
+
+// These come before the rest while a commission is unlit.
+const unlit_commands: List<shortcuts.Command<Command>> = [
+  shortcuts.Command { id: :light, label: "Light the kiln", keys: "space" },
+]
 
 const commands: List<shortcuts.Command<Command>> = [
   shortcuts.Command { id: :throw_salt, label: "Throw salt", keys: "space" },
@@ -58,6 +63,7 @@ fn press_key(event: KeyEvent) {
   command = command_for(event) else return
   match command {
     :throw_salt => play.throw_salt(event.handle, event.time_stamp)
+    :light => play.light(event.time_stamp)
     :start_over => play.start_over()
     :toggle_hints => play.toggle_hints()
   }
@@ -71,16 +77,19 @@ fn command_for(event: KeyEvent) -> Command? {
     return none
   }
 
-  // Space belongs to the control that has the focus, except for the button that throws, which would
-  // wait until the key came up.
+  // Space belongs to the control that has the focus, except for the button that throws or lights,
+  // which would wait until the key came up.
   if event.key == " " and not event.target_is_self and not play.is_ready_to_throw() { return none }
-  @listener.press(event, commands)
+  @listener.press(event, if play.is_lit { commands } else { unlit_commands + commands })
 }
 
 view Page() {
   <div class="game dark" on.keydown={press_key(event)}>
     <header>
-      <h1>"Salt in the Kiln"</h1>
+      <div class="title">
+        <h1>"Salt in the Kiln"</h1>
+        <CommissionSwitch/>
+      </div>
       <KilnPicker/>
       <SoundButton/>
     </header>
@@ -90,6 +99,18 @@ view Page() {
     </p>
     if play.is_open { <ResultsScreen/> } else { <FiringScreen key={play.current.number}/> }
   </div>
+}
+
+view CommissionSwitch() {
+  <label>
+    <input
+      type="checkbox"
+      role="switch"
+      checked={play.addresses_commission}
+      on.change={play.toggle_commission()}
+    />
+    "Commission"
+  </label>
 }
 
 view SoundButton() {

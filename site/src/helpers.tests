@@ -10,6 +10,37 @@ pub fn open_game(address: Str = "/", browser: Str = "tab") -> BrowserTab {
   tab
 }
 
+pub fn open_commission(number: Int = 1, browser: Str = "tab") -> BrowserTab {
+  open_game("/?kiln={number}&commission=1", browser: browser)
+}
+
+pub fn best_shown(tab: BrowserTab) -> Text { tab.texts(css("#kiln-name small"))[0] }
+
+// Counts from the start of a firing. The ticks have to be whole frames apart.
+pub fn throw_at(tab: BrowserTab, ticks: [Int]) {
+  var last = 0
+  for tick in ticks {
+    throw_after(tab, 250ms * ((tick - last) / 15))
+    last = tick
+  }
+}
+
+// If the salt is spent, the kiln would open by itself 0.7 seconds later.
+pub fn wait_for_clear_air(tab: BrowserTab) {
+  expect test_tabs.becomes_true(8s, () => not tab.is_disabled("Open the kiln"))
+}
+
+// Lights a commission, throws and opens it. Returns the heading of its results.
+pub fn fire(tab: BrowserTab, ticks: [Int]) -> Text {
+  tab.click("Light the kiln")
+  throw_at(tab, ticks)
+  wait_for_clear_air(tab)
+  tab.click("Open the kiln")
+  tab.texts(css("h2"))[0]
+}
+
+pub fn scores_shown(tab: BrowserTab) -> Text { tab.texts(css(".grade strong")).join(" ") }
+
 pub fn throw_after(tab: BrowserTab, time: Duration) {
   wait(time)
   tab.click("Throw salt")

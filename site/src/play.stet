@@ -17,6 +17,7 @@ const longest_frame_ms = 250.0
 const time_to_announce = 150ms
 
 pub live addressed: KilnNumber = KilnNumber.of(router.query("kiln")?.to_int() else 1) else 1
+pub live addresses_commission = router.query("commission") == "1"
 
 var game = addressed_game()
 pub var shows_hints = false
@@ -28,13 +29,24 @@ var arrival = Arrival.with_the_page
 
 pub live current = @game.kiln
 pub live firing = @game.firing
+pub live par = @game.par.map(way => way.throws.size)
+pub live is_commission = @game.is_commission()
+pub live is_lit = @game.is_lit
 pub live is_open = @game.is_open
+pub live orders = @game.orders()
 pub live scores = @game.scores()
 pub live total = @game.total()
+pub live fill = @game.fill()
 pub live can_open = @game.can_open()
 pub live is_setting = @arrival is :being_set
 
-fn addressed_game() -> Game { Game(Kiln(@addressed)) }
+fn addressed_game() -> Game { Game(Kiln(@addressed), is_commission: @addresses_commission) }
+
+pub fn light(pressed_at: F64) {
+  if not was_in_view(pressed_at) { return }
+  @game.light()
+  show_firing()
+}
 
 pub fn throw_salt(press: EventHandle, pressed_at: F64) {
   claim before Game.throw_salt(_) { is_happening(press) returned true }
@@ -75,6 +87,10 @@ pub fn start_over() { begin(@game.again()) }
 
 fn begin(take fresh: Game) {
   @game = fresh
+  show_firing()
+}
+
+fn show_firing() {
   window.scroll_to(0, 0)
   ready_to_throw()
 }
@@ -84,22 +100,36 @@ pub fn toggle_hints() {
   ready_to_throw()
 }
 
-// Without this, the space bar would press the last control again, and throw nothing.
-pub fn ready_to_throw() { Window.focus("throw") }
+// Without this, the space bar would press the last control again, and not throw or light the kiln.
+pub fn ready_to_throw() {
+  Window.focus(if @is_lit { "throw" } else { "light" })
+}
 
-pub fn is_ready_to_throw() -> Bool { Window.find("#throw", "").any(((_, has_focus)) => has_focus) }
+pub fn is_ready_to_throw() -> Bool {
+  Window.find("#throw, #light", "").any(((_, has_focus)) => has_focus)
+}
 
 pub fn can_move_by(step: Int) -> Bool { KilnNumber.of(@addressed + step) is not none }
 
 pub fn move_by(step: Int) {
-  if can_move_by(step) { router.push("?kiln={@addressed + step}") }
+  if can_move_by(step) { go_to(@addressed + step, @addresses_commission) }
+}
+
+pub fn toggle_commission() { go_to(@addressed, not @addresses_commission) }
+
+fn go_to(number: Int, to_commission: Bool) {
+  if to_commission {
+    router.push("?kiln={number}&commission=1")
+  } else {
+    router.push("?kiln={number}")
+  }
 }
 
 // Back, Forward and a reload start a new firing, but Stet restores the scroll that the kiln was
 // left at, and keeps trying while the page is too short for it. So give it room to finish, and undo
 // that before the next frame is painted.
 task undo_restored_scroll {
-  restart on @addressed
+  restart on @addressed, @addresses_commission
 
   style = document.document_element.style
   style.set_property("min-height", "10000vh")
@@ -109,12 +139,13 @@ task undo_restored_scroll {
 }
 
 task follow_address {
-  restart on @addressed
+  restart on @addressed, @addresses_commission
 
   // Setting a kiln holds the page up, so the browser first gets a frame in which to say so.
   claim before Kiln.new(_) { Window.next_frame returned _ }
 
-  if @arrival is :with_the_page and @addressed == @current.number { return }
+  is_shown = @addressed == @current.number and @addresses_commission == @is_commission
+  if @arrival is :with_the_page and is_shown { return }
   @arrival = :being_set
   _ = await Window.next_frame()
   await sleep(time_to_announce)

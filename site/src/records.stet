@@ -51,7 +51,10 @@ pub fn note(played: Game) {
 
   waiting = replace(edit @unsaved, [])
   waiting_fills = replace(edit @unsaved_fills, [])
-  if not played.is_commission() { save(Earned { kiln: played.kiln.number, score: played.total() }) }
+  if not played.is_commission() {
+    save(Earned { kiln: played.kiln.number, score: played.total() })
+  }
+
   if played.fill() is some(fill) { save_fill(fill) }
   for earned in waiting { save(earned) }
   for fill in waiting_fills { save_fill(fill) }

@@ -1,10 +1,11 @@
 import test_tabs { BrowserTab, TabStorageArea, css, role, wait }
 
-import ./helpers { open_game, scoops_left, throw_after, wait_for_kiln }
+import ./helpers {
+  best_shown, fire, open_commission, open_game, scoops_left, throw_after, throw_at,
+  wait_for_clear_air, wait_for_kiln,
+}
 
 with test_tabs
-
-fn best_shown(tab: BrowserTab) -> Text { tab.texts(css("#kiln-name small"))[0] }
 
 // These throws earn 81 in kiln 1.
 fn throw_unevenly(tab: BrowserTab) {
@@ -41,11 +42,6 @@ test "tabs that fire at the same time keep one another's best scores" {
   for tab in [better, worse, other_kiln] { tab.reload() }
 
   expect [better, worse, other_kiln].map(best_shown) == ["Best 81", "Best 81", "Best 8"]
-}
-
-// The kiln would open by itself 0.7 seconds later.
-fn wait_for_clear_air(tab: BrowserTab) {
-  expect test_tabs.becomes_true(8s, () => not tab.is_disabled("Open the kiln"))
 }
 
 test "a finished firing keeps its score if it's started over or reloaded before it opens" {
@@ -246,4 +242,94 @@ test "a firing that's left just before its air clears earns nothing while the ne
   left.click("Kiln after")
   wait(2s)
   expect all_saved(left).is_empty()
+}
+
+fn tally(tab: BrowserTab) -> Text { tab.texts(css("#tally"))[0] }
+
+test "a commission's record is its fewest scoops, and outlasts starting over and a reload" {
+  set_time_limit(5m)
+  tab = open_commission()
+  expect tally(tab) == "0 commissions filled, 0 at par or better."
+  tab.click("Light the kiln")
+  throw_at(tab, [150, 420, 810])
+  wait_for_clear_air(tab)
+  tab.press("r")
+  expect best_shown(tab) == "Best 3 scoops, par 2"
+  expect tally(tab) == "1 commission filled, 0 at par or better."
+
+  expect fire(tab, [30, 420]) == "Filled with 2 scoops"
+  expect tab.texts(css(".grade strong")) == ["88", "100", "85", "85"]
+  tab.click("Fire it again")
+  expect fire(tab, [150, 420, 810]) == "Filled with 3 scoops"
+  tab.reload()
+  expect best_shown(tab) == "Best 2 scoops, par 2"
+  expect tally(tab) == "1 commission filled, 1 at par or better."
+
+  // Nothing else would notice a change to where players' records are.
+  expect all_saved(tab).sorted_by(saved => saved.1[..]) == [
+    (:unsent, "fill/1-2-2", some(`{"kiln":1,"scoops":2,"par":2}`)),
+    (:unsent, "fill/1-3-2", some(`{"kiln":1,"scoops":3,"par":2}`)),
+  ]
+}
+
+test "a commission that's left with salt to spare isn't filled, though every pot is Good" {
+  set_time_limit(120s)
+  tab = open_commission()
+  tab.click("Light the kiln")
+  throw_at(tab, [30, 420])
+  wait_for_clear_air(tab)
+  tab.press("r")
+  expect best_shown(tab) == "Not filled yet, par 2" and all_saved(tab).is_empty()
+}
+
+test "a commission and its plain kiln can be fired at once, and each keeps only its own record" {
+  set_time_limit(5m)
+  (commission, plain, onlooker) = (open_commission(), open_game(), open_commission(2))
+  commission.click("Light the kiln")
+  for time in [2.5s, 4.5s, 6.5s] {
+    throw_after(commission, time)
+    plain.click("Throw salt")
+  }
+
+  wait_for_clear_air(commission)
+  commission.close()
+  wait(1s)
+  expect best_shown(plain) == "Best 96" and best_shown(onlooker) == "Not filled yet, par 2"
+  expect tally(onlooker) == "1 commission filled, 0 at par or better."
+  expect plain.stored_keys(:unsent).sorted() == ["fill/1-3-2", "score/1096"]
+}
+
+test "a damaged record takes no other with it, and makes none up" {
+  set_time_limit(120s)
+  tab = open_commission()
+  tab.store(:unsent, "fill/1-3-2", `{"kiln":1,"scoops":3,"par":2}`)
+  for damage in [
+    "",
+    "nonsense",
+    `{"kiln":1,"scoops":1,"par":2}`,
+    `{"kiln":2,"scoops":0,"par":2}`,
+    `{"kiln":2,"scoops":3,"par":3}`,
+  ] {
+    tab.store(:unsent, "fill/2-3-2", damage)
+    expect best_shown(tab) == "Best 3 scoops, par 2"
+    expect tally(tab) == "1 commission filled, 0 at par or better."
+  }
+
+  tab.store(:unsent, "fill/2-3-2", `{"kiln":2,"scoops":3,"par":2}`)
+  expect tally(tab) == "2 commissions filled, 0 at par or better."
+}
+
+test "the player is told of a record that can't be saved, and it's saved with the next score" {
+  set_time_limit(5m)
+  tab = open_commission()
+  tab.set_storage_full(true)
+  expect fire(tab, [30, 420]) == "Filled with 2 scoops"
+    and best_shown(tab) == "Best 2 scoops, par 2"
+  expect tab.texts(role(:alert)) == ["Your score couldn’t be saved on this device."]
+  tab.set_storage_full(false)
+  tab.click("Commission")
+  wait_for_kiln(tab)
+  fire_at_once(tab)
+  expect tab.count(role(:alert)) == 0
+  expect tab.stored_keys(:unsent).sorted() == ["fill/1-2-2", "score/1021"]
 }

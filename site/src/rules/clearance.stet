@@ -1,5 +1,6 @@
 // README.md's rules for where a pot may stand, for claims to judge a setting by. This file calls
-// none of the game's code and spells out every number, so that a slip in the code can't change it too.
+// none of the game's code and spells out every number, so that a slip in the code can't change it
+// too.
 import ./geometry { Disc, Point }
 
 spec fn is_at_least(distance: Int, from: Point, x: Int, y: Int) -> Bool {

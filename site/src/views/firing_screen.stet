@@ -4,24 +4,32 @@ import ../play
 import ../rules/game { Game }
 import ./kiln_picture { KilnPicture }
 import ./save_warning { SaveWarning }
+import ./setting_controls { SettingControls }
 import ./swing_chart { SwingChart }
+import ./tally { Tally }
 
 pub view FiringScreen() {
   <main>
     <KilnPicture/>
     <aside>
       <p class="lead">
-        "Salt turns to vapor in the fire, and glazes the clay that it touches. "
-        "The swinging damper steers it, so pick your moment."
+        if play.is_commission {
+          "Make every pot Good or better, with as few scoops as you can. "
+          "You can open the kiln with salt to spare."
+        } else {
+          "Salt turns to vapor in the fire, and glazes the clay that it touches. "
+          "The swinging damper steers it, so pick your moment."
+        }
       </p>
       <ul class="legend">
         <li><span class="key wanted"></span>"Glaze this side. Too much will drip."</li>
         <li><span class="key unwanted"></span>"Keep this side bare."</li>
         <li><span class="key landing"></span>"A scoop thrown now would land here."</li>
       </ul>
-      <Salt/>
+      if play.is_lit { <Salt/> } else { <SettingControls/> }
       <SwingChart/>
       <SaveWarning/>
+      if play.is_commission { <Tally/> }
     </aside>
   </main>
 }

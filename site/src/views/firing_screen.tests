@@ -5,7 +5,7 @@ import ../helpers { open_game, scoops_left }
 with test_tabs
 
 // The kiln, the scoops left, the button, the swing chart and its switch.
-const essentials: List<Text> = ["#kiln", ".scoops", "#throw", "svg[role=img]", "label"]
+const essentials: List<Text> = ["#kiln", ".scoops", "#throw", "svg[role=img]", ".timing label"]
 
 fn expect_essentials_in_view(tab: BrowserTab, width: Int, height: Int) {
   tab.resize(width, height)

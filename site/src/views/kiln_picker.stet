@@ -18,7 +18,17 @@ pub view KilnPicker() {
     <p id="kiln-name">
       <strong>"Kiln {@number}"</strong>
       <small>
-        if records.best(@number) is some(best) { "Best {best}" } else { "Not fired yet" }
+        if play.par is some(par) {
+          if records.fewest_scoops(@number) is some(fewest) {
+            "Best {fewest.with_noun("scoop", "scoops")}, par {par}"
+          } else {
+            "Not filled yet, par {par}"
+          }
+        } else if records.best(@number) is some(best) {
+          "Best {best}"
+        } else {
+          "Not fired yet"
+        }
       </small>
     </p>
     <button

@@ -1,6 +1,6 @@
 import test_tabs { BrowserTab, css, role, wait }
 
-import ../helpers { open_game, scoops_left, throw_after, wait_for_kiln }
+import ../helpers { open_commission, open_game, scoops_left, throw_after, wait_for_kiln }
 
 with test_tabs
 
@@ -163,4 +163,35 @@ test "two quick clicks of Kiln after move on by two kilns" {
   tab.double_click("Kiln after")
   wait_for_kiln(tab)
   expect tab.address() == "/?kiln=3" and kiln_name(tab) == "Kiln 3 Not fired yet"
+}
+
+test "the switch leads to a kiln's commission and back, and other moves stay among commissions" {
+  set_time_limit(5m)
+  tab = open_game()
+  for (way, address, name) in [
+    ("Commission", "/?kiln=1&commission=1", "Kiln 1 Not filled yet, par 2"),
+    ("Kiln after", "/?kiln=2&commission=1", "Kiln 2 Not filled yet, par 2"),
+    ("Commission", "/?kiln=2", "Kiln 2 Not fired yet"),
+    ("back", "/?kiln=2&commission=1", "Kiln 2 Not filled yet, par 2"),
+    ("Kiln before", "/?kiln=1&commission=1", "Kiln 1 Not filled yet, par 2"),
+  ] {
+    if way == "back" { tab.back() } else { tab.click(way) }
+    expect notices(tab).size == 1
+    wait_for_kiln(tab)
+    is_commission = address.ends_with("commission=1")
+    expect tab.address() == address and kiln_name(tab) == name
+    expect tab.is_checked("Commission") == is_commission
+    expect tab.is_focused(if is_commission { "Light the kiln" } else { "Throw salt" })
+  }
+}
+
+test "a press that comes while the next commission is being set lights neither kiln" {
+  set_time_limit(120s)
+  tab = open_commission()
+  tab.click("Kiln after")
+  tab.click("Light the kiln")
+  tab.press("space")
+  expect tab.is_visible("Light the kiln")
+  wait_for_kiln(tab)
+  expect tab.is_visible("Light the kiln") and kiln_name(tab) == "Kiln 2 Not filled yet, par 2"
 }

@@ -1,4 +1,5 @@
 li {
+  position: relative;
   display: grid;
   flex: 1 1 9rem;
   align-content: start;
@@ -17,6 +18,12 @@ canvas {
   background: radial-gradient(closest-side, #f0a04026, transparent);
   cursor: grab;
   touch-action: pan-y;
+}
+
+.short {
+  position: absolute;
+  top: 0;
+  justify-self: center;
 }
 
 h3 {

@@ -9,12 +9,13 @@ import ../rules/setting { Pot }
 
 const turn_ms = 9000.0
 
-pub view PotCard(pot: Pot, order: Order, glaze: Coat, score: Score) {
+pub view PotCard(pot: Pot, order: Order, glaze: Coat, score: Score, fell_short: Bool) {
   grade = grading.grade_of(score)
   flaws = grading.flaws(order, glaze)
 
   <li>
     <TurningPot pot={pot} order={order} glaze={glaze}/>
+    if fell_short { <p class="short badge danger">"Fell short"</p> }
     <h3>{pot.name()}</h3>
     <p class="grade grade-{grade.name}"><strong>"{score}"</strong>" {grade.label}"</p>
     <Unrolled order={order} glaze={glaze}/>

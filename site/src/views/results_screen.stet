@@ -3,6 +3,7 @@ import ../rules/coat { Finish }
 import ../rules/grading { Grade }
 import ./pot_card { PotCard }
 import ./save_warning { SaveWarning }
+import ./tally { Tally }
 
 table verdict(grade: Grade) -> Str {
   :prize   => "A beautiful firing"
@@ -16,21 +17,33 @@ pub view ResultsScreen() {
     <hgroup>
       // The focus comes here, and not to a button, so that one press too many skips nothing.
       <h2 tabindex="-1" autofocus>
-        "{verdict(grading.grade_of(play.total))}: {play.total} out of 100"
+        if play.fill is some(fill) {
+          "Filled with {fill.scoops.with_noun("scoop", "scoops")}"
+        } else if play.is_commission {
+          "Not filled"
+        } else {
+          "{verdict(grading.grade_of(play.total))}: {play.total} out of 100"
+        }
       </h2>
       <p id="summary">
-        "The potter gets {play.current.potters_score()} from this kiln. "
+        if play.par is some(par) {
+          "Par is {par.with_noun("scoop", "scoops")}. "
+        } else {
+          "The potter gets {play.current.potters_score()} from this kiln. "
+        }
         "{play.firing.percent_glazed()}% of the salt that you threw became glaze."
       </p>
+      if play.is_commission { <Tally/> }
     </hgroup>
     <SaveWarning/>
     <ul class="pots">
       for i, pot in play.current.pots key i {
         <PotCard
           pot={pot}
-          order={play.current.plan.orders[i]}
+          order={play.orders[i]}
           glaze={play.firing.coats[i]}
           score={play.scores[i]}
+          fell_short={play.is_commission and play.scores[i] < grading.good_from}
         />
       }
     </ul>

@@ -1,0 +1,53 @@
+import test_tabs { css, wait }
+
+import ../helpers {
+  best_shown, open_commission, scoops_left, scores_shown, throw_at, wait_for_kiln,
+}
+
+with test_tabs
+
+test "no salt is thrown until a commission is lit, and one poor pot leaves it unfilled" {
+  set_time_limit(120s)
+  tab = open_commission()
+  expect best_shown(tab) == "Not filled yet, par 2"
+  tab.click(css("#kiln"))
+  wait(1s)
+  tab.press("space")
+  expect scoops_left(tab) == "3 scoops left"
+  throw_at(tab, [150, 180, 420])
+  wait(8s)
+  expect scores_shown(tab) == "100 84 85 56" and tab.texts(css("h2")) == ["Not filled"]
+  expect tab.has_text(css("#summary"), "Par is 2 scoops.")
+  expect tab.texts(css(".short")) == ["Fell short"]
+  expect tab.texts(css("li:has(.short) h3")) == ["Moss bottle"]
+  expect best_shown(tab) == "Not filled yet, par 2" and tab.stored_keys(:unsent).is_empty()
+
+  tab.click("Next kiln")
+  wait_for_kiln(tab)
+  expect tab.address() == "/?kiln=2&commission=1" and tab.is_visible("Light the kiln")
+  tab.visit("/?kiln=1")
+  expect best_shown(tab) == "Not fired yet"
+}
+
+test "however the kiln is lit, that press throws nothing, and the next one does" {
+  set_time_limit(120s)
+  tab = open_commission()
+  for way in ["space", "enter", "click", "tap"] {
+    match way {
+      "click" => tab.click("Light the kiln")
+      "tap" => tab.tap("Light the kiln")
+      else => {
+        tab.key_down(way)
+        tab.key_repeat(way)
+        tab.key_up(way)
+      }
+    }
+
+    wait(500ms)
+    expect (way, scoops_left(tab)) == (way, "3 scoops left")
+    tab.press("space")
+    expect scoops_left(tab) == "2 scoops left"
+    tab.click("Start over")
+    expect tab.is_focused("Light the kiln")
+  }
+}
