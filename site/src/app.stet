@@ -1,6 +1,7 @@
 import icons { Icon }
 import widgets/shortcuts
 
+import ./hand
 import ./play
 import ./records
 import ./rules/firing { Firing }
@@ -40,11 +41,14 @@ claim never uses records.save except [records.note]
 claim never uses records.save_fill except [records.note]
 claim never uses Storage.set except [records.save, records.save_fill, sounds.toggle]
 
-type Command = throw_salt | light | start_over | toggle_hints
+type Command = throw_salt | light | turn(strips: Int) | cancel_move | start_over | toggle_hints
 
 // These come before the rest while a commission is unlit.
 const unlit_commands: List<shortcuts.Command<Command>> = [
   shortcuts.Command { id: :light, label: "Light the kiln", keys: "space" },
+  shortcuts.Command { id: :turn(-1), label: "Turn anticlockwise", keys: "q" },
+  shortcuts.Command { id: :turn(1), label: "Turn clockwise", keys: "e" },
+  shortcuts.Command { id: :cancel_move, label: "Cancel the move", keys: "escape" },
 ]
 
 const commands: List<shortcuts.Command<Command>> = [
@@ -64,6 +68,8 @@ fn press_key(event: KeyEvent) {
   match command {
     :throw_salt => play.throw_salt(event.handle, event.time_stamp)
     :light => play.light(event.time_stamp)
+    :turn(strips) => hand.turn(strips)
+    :cancel_move => hand.let_go()
     :start_over => play.start_over()
     :toggle_hints => play.toggle_hints()
   }

@@ -39,6 +39,25 @@ pub fn fire(tab: BrowserTab, ticks: [Int]) -> Text {
   tab.texts(css("h2"))[0]
 }
 
+pub fn remark(tab: BrowserTab) -> Text { tab.texts(css("#remark"))[0] }
+
+pub fn tab_to(tab: BrowserTab, target: Str, key: Str = "tab") {
+  for _ in 0..10 {
+    if not tab.is_focused(target) { tab.press(key) }
+  }
+
+  expect tab.is_focused(target)
+}
+
+// Carries a pot this far with an arrow key, and puts it down. Returns what the page then says.
+pub fn move(tab: BrowserTab, pot: Str, key: Str, distance: Int) -> Text {
+  tab.focus("Lift the {pot}")
+  for _ in 0..distance / 100 { tab.press(key) }
+
+  tab.press("enter")
+  remark(tab)
+}
+
 pub fn scores_shown(tab: BrowserTab) -> Text { tab.texts(css(".grade strong")).join(" ") }
 
 pub fn throw_after(tab: BrowserTab, time: Duration) {

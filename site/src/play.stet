@@ -2,9 +2,11 @@
 import browser
 import router
 
+import ./hand
 import ./records
 import ./rules/draft
 import ./rules/game { Game }
+import ./rules/geometry { Point }
 import ./rules/kiln { Kiln, KilnNumber }
 import ./sounds
 
@@ -28,6 +30,7 @@ type Arrival = with_the_page | being_set | being_painted | at(F64)
 var arrival = Arrival.with_the_page
 
 pub live current = @game.kiln
+pub live layout = @game.layout
 pub live firing = @game.firing
 pub live par = @game.par.map(way => way.throws.size)
 pub live is_commission = @game.is_commission()
@@ -39,8 +42,31 @@ pub live total = @game.total()
 pub live fill = @game.fill()
 pub live can_open = @game.can_open()
 pub live is_setting = @arrival is :being_set
+pub live can_set = not @is_lit and @arrival is :with_the_page | :at(_)
 
 fn addressed_game() -> Game { Game(Kiln(@addressed), is_commission: @addresses_commission) }
+
+pub fn put_down(index: Int, at: Point) {
+  if @can_set { @game.put_down(index, at) }
+}
+
+pub fn turn(index: Int, strips: Int) {
+  if @can_set { @game.turn(index, strips) }
+}
+
+pub fn put_all_back() {
+  if not @can_set { return }
+  @game.put_all_back()
+  hand.let_go()
+  ready_to_throw()
+}
+
+pub fn set_as_potter() {
+  if not @can_set { return }
+  @game.set_as_potter()
+  hand.let_go()
+  ready_to_throw()
+}
 
 pub fn light(pressed_at: F64) {
   if not was_in_view(pressed_at) { return }
@@ -91,6 +117,7 @@ fn begin(take fresh: Game) {
 }
 
 fn show_firing() {
+  hand.let_go()
   window.scroll_to(0, 0)
   ready_to_throw()
 }
@@ -150,6 +177,7 @@ task follow_address {
   _ = await Window.next_frame()
   await sleep(time_to_announce)
   _ = await Window.next_frame()
+  hand.choose(0)
   begin(addressed_game())
   @shows_hints = false
   @arrival = :being_painted

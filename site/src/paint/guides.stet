@@ -81,3 +81,43 @@ pub fn paint_order(pen: Pen, order: Order, at: Vector, radius: F64, tilt: F64, t
 
   pen.restore()
 }
+
+// Marks a pot's own place, while it's away.
+pub fn paint_home(pen: Pen, home: Disc) {
+  pen.save()
+  pen.set_line_dash([10, 8])
+  pen.line_width = 3.5
+  pen.stroke_style = "#e9d5bd"
+  stage.trace_ring(pen, stage.on_floor(home.center), F64(home.radius) * stage.scale)
+  pen.stroke()
+  pen.restore()
+}
+
+// Lights the floor around the pot that the controls would turn.
+pub fn paint_choice(pen: Pen, pot: Disc) {
+  stage.trace_ring(pen, stage.in_air(pot.center), F64(pot.radius) * stage.scale + 42.0)
+  pen.fill_style = "rgb(255 207 92 / 0.16)"
+  pen.fill()
+  pen.line_width = 2.5
+  pen.stroke_style = "#ffcf5c"
+  pen.stroke()
+}
+
+// The floor under a carried pot is green if it would fit there, and otherwise red and crossed out.
+pub fn paint_fit(pen: Pen, pot: Disc, fits: Bool) {
+  (at, radius) = (stage.on_floor(pot.center), F64(pot.radius) * stage.scale + 42.0)
+  color = if fits { "110 230 130" } else { "255 70 60" }
+  stage.trace_ring(pen, at, radius)
+  pen.fill_style = "rgb({color} / 0.4)"
+  pen.fill()
+  if not fits {
+    for across in [-0.7 * radius, 0.7 * radius] {
+      pen.move_to(at.x - across, at.y - 0.7 * radius * stage.tilt)
+      pen.line_to(at.x + across, at.y + 0.7 * radius * stage.tilt)
+    }
+  }
+
+  pen.line_width = 5
+  pen.stroke_style = "rgb({color})"
+  pen.stroke()
+}

@@ -16,6 +16,8 @@ aside {
   font: 1.15rem / 1.35 var(--font-heading);
 }
 
+#pot-keys { color: #cdb9a5; }
+
 .legend {
   display: grid;
   gap: 0.35rem;

@@ -21,6 +21,12 @@ pub view FiringScreen() {
           "The swinging damper steers it, so pick your moment."
         }
       </p>
+      if not play.is_lit {
+        <p id="pot-keys">
+          "Turn any pot, and move up to two. Drag one, or Tab to it and carry it with the arrow keys. "
+          "Enter puts it down, and Escape cancels. Q and E turn it."
+        </p>
+      }
       <ul class="legend">
         <li><span class="key wanted"></span>"Glaze this side. Too much will drip."</li>
         <li><span class="key unwanted"></span>"Keep this side bare."</li>

@@ -8,8 +8,9 @@ canvas {
   grid-area: 1 / 1;
   width: 100%;
   aspect-ratio: 10 / 9;
-  cursor: pointer;
   touch-action: manipulation;
   user-select: none;
   -webkit-tap-highlight-color: transparent;
 }
+
+.lit canvas { cursor: pointer; }

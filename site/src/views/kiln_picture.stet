@@ -1,9 +1,11 @@
 import browser
 
+import ../hand
 import ../paint/chamber
-import ../paint/scene { Scene }
+import ../paint/scene { Grip, Scene }
 import ../play
 import ../rules/game { Game }
+import ./pot_handles { PotHandles }
 
 // More pixels than this would cost a large screen its frame rate.
 const widest_canvas = 1600
@@ -13,9 +15,14 @@ fn animate(canvas: HTMLCanvasElement) {
   var scene = Scene(play.current)
   loop {
     fit_to_screen(canvas)
-    scene.paint(pen, play.firing)
+    scene.paint(pen, play.firing, play.layout, play.orders, grip())
     _ = await Window.next_frame()
   }
+}
+
+fn grip() -> Grip? {
+  if play.is_lit { return none }
+  Grip { index: hand.chosen, carried_to: hand.carried_to, fits: hand.would_be_refused is none }
 }
 
 fn fit_to_screen(canvas: HTMLCanvasElement) {
@@ -33,7 +40,7 @@ fn press_kiln(event: PointerEvent) {
 
 pub view KilnPicture() {
   // The keyboard has a button of its own for this click.
-  <div class="kiln" role="presentation" on.click={press_kiln(event)}>
+  <div class="kiln" class.lit={play.is_lit} role="presentation" on.click={press_kiln(event)}>
     <canvas
       width="2000"
       height="1800"
@@ -46,5 +53,6 @@ pub view KilnPicture() {
       aria-label="A kiln with {play.current.pots.size} pots, seen from above"
       on.mount={await animate(element)}
     ></canvas>
+    if not play.is_lit { <PotHandles/> }
   </div>
 }

@@ -1,7 +1,7 @@
 import test_tabs { BrowserTab, TestColor, css, wait }
 
-import ../helpers { open_game, throw_after }
-import ../rules/geometry { Disc }
+import ../helpers { move, open_commission, open_game, throw_after }
+import ../rules/geometry { Disc, Point }
 import ../rules/kiln { Kiln }
 
 with test_tabs
@@ -68,4 +68,57 @@ test "the damper's blade points left, and then right" {
   expect color_over(tab, -400.0, 5020.0) == iron and color_over(tab, 400.0, 5020.0) != iron
   wait(7s)
   expect color_over(tab, -400.0, 5020.0) != iron and color_over(tab, 400.0, 5020.0) == iron
+}
+
+fn has_band(tab: BrowserTab, pot: Disc, strip: Int) -> Bool {
+  color = color_beside(tab, pot, strip, 225)
+  color.g > color.r + 80
+}
+
+test "a band turns and moves with its pot, until all are put back" {
+  set_time_limit(120s)
+  tab = open_commission()
+  urn = Kiln(1).pots[2].disc
+  moved = Disc { ..urn, center: Point { x: urn.center.x + 2500, y: urn.center.y } }
+
+  // Its own band covers strips 3 to 12.
+  expect has_band(tab, urn, 11) and not has_band(tab, urn, 1)
+  for _ in 0..3 { tab.press_in("Lift the cobalt urn", "q") }
+  wait(250ms)
+  expect not has_band(tab, urn, 11) and has_band(tab, urn, 1)
+  _ = move(tab, "cobalt urn", "right", 2500)
+  wait(250ms)
+  expect not has_band(tab, urn, 1) and has_band(tab, moved, 1)
+  tab.click("Put all back")
+  wait(250ms)
+  expect has_band(tab, urn, 11) and not has_band(tab, urn, 1) and not has_band(tab, moved, 1)
+}
+
+test "a carried pot shows whether it would fit, and once it's down the arcs follow it" {
+  set_time_limit(120s)
+  tab = open_commission()
+  bottle = Kiln(1).pots[3].disc
+  moved = Disc { ..bottle, center: Point { x: 2130, y: bottle.center.y } }
+  tab.focus("Lift the moss bottle")
+  for _ in 0..21 { tab.press("right") }
+  wait(250ms)
+  by_firebox = color_over(tab, 1000.0, 3500.0)
+  expect by_firebox.r > by_firebox.g + 60
+  for _ in 0..21 { tab.press("right") }
+  wait(250ms)
+  in_the_clear = color_over(tab, 3100.0, 3500.0)
+  expect in_the_clear.g > in_the_clear.r + 60
+  tab.press("enter")
+
+  // The draft goes left, where only a pale, dashed ring is left, and then right.
+  wait(2s)
+  expect color_beside(tab, bottle, 3, 350).b < 80 and color_beside(tab, moved, 11, 350).b < 80
+  ring = List.filled_by(30, strip => {
+    (angle, radius) = (F64(strip * 12).to_radians(), F64(bottle.radius))
+    color_over(tab, -2070.0 + radius * angle.cos(), 3500.0 + radius * angle.sin())
+  })
+
+  expect 8 <= ring.count(color => color.b > 150) <= 24
+  wait(7s)
+  expect color_beside(tab, moved, 11, 350).b > 180
 }

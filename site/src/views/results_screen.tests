@@ -1,6 +1,6 @@
 import test_tabs { BrowserTab, css, wait }
 
-import ../helpers { open_game, scoops_left, throw_after, wait_for_kiln }
+import ../helpers { open_game, scoops_left, tab_to, throw_after, wait_for_kiln }
 import ../rules/forecast { Forecast }
 import ../rules/kiln { Kiln }
 
@@ -191,14 +191,6 @@ test "Tab reaches a pot, and an arrow key holds it still" {
 
   wait(4.5s)
   expect shows_blue(tab)
-}
-
-fn tab_to(tab: BrowserTab, target: Str, key: Str = "tab") {
-  for _ in 0..10 {
-    if not tab.is_focused(target) { tab.press(key) }
-  }
-
-  expect tab.is_focused(target)
 }
 
 test "a keyboard alone can fire a kiln, look all around a pot, and go on" {

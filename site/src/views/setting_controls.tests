@@ -1,7 +1,7 @@
 import test_tabs { css, wait }
 
 import ../helpers {
-  best_shown, open_commission, scoops_left, scores_shown, throw_at, wait_for_kiln,
+  best_shown, fire, remark, open_commission, scoops_left, scores_shown, throw_at, wait_for_kiln,
 }
 
 with test_tabs
@@ -50,4 +50,28 @@ test "however the kiln is lit, that press throws nothing, and the next one does"
     tab.click("Start over")
     expect tab.is_focused("Light the kiln")
   }
+}
+
+test "turning a pot turns its order, and the setting stays for the next try but not for a reload" {
+  set_time_limit(5m)
+  tab = open_commission()
+  expect fire(tab, [150, 420]) == "Not filled" and scores_shown(tab) == "100 44 85 98"
+  tab.click("Fire it again")
+  tab.type("Pot to turn", "amber jar")
+  for _ in 0..3 { tab.click("Turn clockwise") }
+
+  expect fire(tab, [150, 420]) == "Not filled" and scores_shown(tab) == "100 65 85 98"
+  tab.click("Fire it again")
+  tab.press_in("Lift the amber jar", "e")
+  expect remark(tab) == "The amber jar is in its own place, turned 4 strips clockwise."
+  expect fire(tab, [150, 420]) == "Filled with 2 scoops" and scores_shown(tab) == "100 70 85 98"
+  expect tab.count(css(".short")) == 0
+  expect tab.count(css(".pots li:nth-child(2) .wish-gloss.finish-gloss")) >= 4
+
+  tab.reload()
+  tab.press_in("Lift the amber jar", "q")
+  for _ in 0..2 { tab.press_in("Turn anticlockwise", "space") }
+
+  expect tab.is_focused("Turn anticlockwise")
+  expect remark(tab) == "The amber jar is in its own place, turned 3 strips anticlockwise."
 }

@@ -1,0 +1,122 @@
+import test_tabs { BrowserTab, css, wait }
+
+import ../helpers {
+  best_shown, fire, move, open_commission, remark, scores_shown, tab_to, throw_at,
+  wait_for_clear_air, wait_for_kiln,
+}
+
+with test_tabs
+
+// What the page says of each pot in kiln 1.
+fn setting(tab: BrowserTab) -> List<Text> {
+  ["rust gourd", "amber jar", "cobalt urn", "moss bottle"].map(pot => {
+    tab.focus("Lift the {pot}")
+    tab.press("escape")
+    remark(tab).replace("The {pot} is ", "")
+  })
+}
+
+const at_home = "in its own place."
+
+test "a keyboard alone can move a pot and fill the commission, and the plain kiln is as it was" {
+  set_time_limit(5m)
+  tab = open_commission()
+  tab_to(tab, "Lift the amber jar", key: "shift+tab")
+  tab.press("space")
+  tab.key_down("up")
+  for _ in 0..3 { tab.key_repeat("up") }
+  tab.key_up("up")
+  expect remark(tab) == "Lifted, 400 back. It would fit."
+  tab.press("enter")
+  tab_to(tab, "Light the kiln")
+  tab.press("enter")
+  for key in ["up", "left", "e"] { tab.press(key) }
+  for time in [2.5s, 4.5s] {
+    wait(time)
+    tab.press("space")
+  }
+
+  wait_for_clear_air(tab)
+  tab_to(tab, "Open the kiln")
+  tab.press("enter")
+  expect scores_shown(tab) == "100 70 85 98" and tab.texts(css("h2")) == ["Filled with 2 scoops"]
+  tab.press("r")
+  expect setting(tab) == [at_home, "400 back.", at_home, at_home]
+
+  tab.click("Commission")
+  wait_for_kiln(tab)
+  throw_at(tab, [150, 420, 810])
+  wait(8s)
+  expect scores_shown(tab) == "100 89 100 98" and best_shown(tab) == "Best 96"
+  tab.click("Commission")
+  wait_for_kiln(tab)
+  expect best_shown(tab) == "Best 2 scoops, par 2" and setting(tab).all(said => said == at_home)
+}
+
+test "a move that doesn't fit leaves the pot where it was, and the page says why" {
+  set_time_limit(5m)
+  tab = open_commission()
+  for (pot, key, distance, moved, why) in [
+    ("amber jar", "left", 1500, "1,500 left", "the wall"),
+    ("cobalt urn", "up", 1300, "1,300 back", "the flue"),
+    ("cobalt urn", "down", 1400, "1,400 forward", "the firebox"),
+    ("moss bottle", "up", 3300, "3,300 back", "the amber jar"),
+  ] {
+    refused = "The {pot} stays where it was: too near {why}."
+    expect move(tab, pot, key, distance + 100) == refused
+    expect move(tab, pot, key, distance) == "The {pot} is {moved}."
+    expect move(tab, pot, key, 100) == refused and setting(tab).has("{moved}.")
+    tab.click("Put all back")
+  }
+
+  tab.focus("Lift the rust gourd")
+  for _ in 0..8 { tab.press("down") }
+  expect remark(tab) == "Lifted, 800 forward. It wouldn’t fit: too near the flue."
+  expect move(tab, "rust gourd", "down", 400) == "The rust gourd is 1,200 forward."
+}
+
+test "only two pots can be away, and one that's put down by its own place isn't" {
+  set_time_limit(120s)
+  tab = open_commission()
+  _ = move(tab, "amber jar", "up", 400)
+  _ = move(tab, "cobalt urn", "right", 500)
+  expect move(tab, "rust gourd", "right", 500)
+    == "The rust gourd stays where it was: two pots are already moved."
+  tab.press("e")
+  expect move(tab, "amber jar", "up", 100) == "The amber jar is 500 back."
+  expect move(tab, "cobalt urn", "left", 300) == "The cobalt urn is in its own place."
+  _ = move(tab, "rust gourd", "right", 500)
+  expect setting(tab) == ["500 right, turned 1 strip clockwise.", "500 back.", at_home, at_home]
+  tab.click("Put all back")
+  expect setting(tab).all(said => said == at_home)
+}
+
+test "Escape, R or moving the focus cancels a move, and leaves the pot where it last stood" {
+  set_time_limit(120s)
+  tab = open_commission()
+  _ = move(tab, "amber jar", "up", 400)
+  for key in ["escape", "r", "tab"] {
+    tab.press_in("Lift the amber jar", "up")
+    tab.press(key)
+    expect not remark(tab).starts_with("Lifted")
+    expect setting(tab) == [at_home, "400 back.", at_home, at_home]
+  }
+}
+
+test "a pot can be carried over the wall and back, by the same steps" {
+  set_time_limit(120s)
+  tab = open_commission()
+  tab.focus("Lift the amber jar")
+  for _ in 0..30 { tab.press("up") }
+  expect remark(tab) == "Lifted, 2,700 back. It wouldn’t fit: too near the wall."
+  expect move(tab, "amber jar", "down", 2300) == "The amber jar is 400 back."
+}
+
+test "a kiln with fewer pots can follow one whose last pot is in hand" {
+  set_time_limit(120s)
+  tab = open_commission(3)
+  tab.press_in(css("#pot-4"), "up")
+  tab.click("Kiln before")
+  wait_for_kiln(tab)
+  expect remark(tab).ends_with(at_home) and tab.count(css(".handles button")) == 4
+}
