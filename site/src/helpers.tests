@@ -58,6 +58,12 @@ pub fn move(tab: BrowserTab, pot: Str, key: Str, distance: Int) -> Text {
   remark(tab)
 }
 
+// Where a place on the kiln's floor is, in pixels from the corner of its picture.
+pub fn spot(tab: BrowserTab, x: Int, y: Int) -> (F64, F64) {
+  zoom = tab.bounding_box(css("#kiln")).width / 1000.0
+  ((500.0 + F64(x) * 0.089) * zoom, (456.0 + F64(y) * 0.0712) * zoom)
+}
+
 pub fn scores_shown(tab: BrowserTab) -> Text { tab.texts(css(".grade strong")).join(" ") }
 
 pub fn throw_after(tab: BrowserTab, time: Duration) {

@@ -15,6 +15,7 @@ button {
   translate: -50% -50%;
   pointer-events: auto;
   cursor: grab;
+  touch-action: none;
   user-select: none;
   -webkit-tap-highlight-color: transparent;
 }

@@ -1,8 +1,11 @@
 // A button lies over each pot of an unlit kiln, to lift it by.
+import extra/gestures
+
 import ../hand
 import ../paint/stage
 import ../play
 import ../rules/geometry { Disc }
+import ../rules/vector { Vector }
 
 // A handle is this much wider than its pot, which helps a finger and can't reach another's.
 const margin = 250
@@ -23,7 +26,69 @@ fn press_key(index: Int, event: KeyEvent) {
 }
 
 pub view PotHandles() {
-  <div class="handles" role="group" aria-label="Pots">
+  // This follows only the first pointer that's down, so a second finger can't snatch the pot.
+  var pointers = gestures.Pointers()
+  var pointer_id: Int? = none
+
+  // Where the pointer has taken the pot, which may be outside the picture.
+  var dragged_to: Vector? = none
+
+  // The same pointer can go down twice if its lift went unheard.
+  fn may_grip(event: PointerEvent) -> Bool {
+    event.button == 0 and (@pointer_id is none or @pointer_id == event.id)
+  }
+
+  fn grip(event: PointerEvent) {
+    if not may_grip(event) { return }
+    release()
+    @pointer_id = event.id
+    @pointers.press(event)
+  }
+
+  fn drag(event: PointerEvent) {
+    motion = @pointers.move(event) else return
+
+    // Once a move has been canceled, the rest of its drag does nothing.
+    if @dragged_to is not none and hand.carried_to is none { return }
+    units = stage.width / event.width / stage.scale
+    from = @dragged_to else vector.of(hand.position())
+    to = from.plus(Vector { x: motion.dx * units, y: motion.dy * units / stage.tilt })
+    @dragged_to = to
+    hand.carry_to(to.nearest_point())
+  }
+
+  fn drop(event: PointerEvent) {
+    if @pointer_id != event.id { return }
+    if @dragged_to is not none {
+      hand.put_down()
+      play.ready_to_throw()
+    }
+
+    release()
+  }
+
+  fn release() {
+    @pointers = gestures.Pointers()
+    @pointer_id = none
+    @dragged_to = none
+  }
+
+  <div
+    class="handles"
+    role="group"
+    aria-label="Pots"
+    on.pointerdown={grip(event)}
+    on.pointermove={drag(event)}
+    on.pointerup={drop(event)}
+    on.pointercancel={
+      if @pointer_id == event.id {
+        hand.let_go()
+        release()
+      }
+    }
+    // The browser's menu would take the pointer away without a word.
+    on.contextmenu={if @pointer_id is not none { event.prevent_default() }}
+  >
     for i, place in play.layout.places key i {
       is_chosen = i == hand.chosen
       disc = if is_chosen { Disc { ..place.disc, center: hand.position() } } else { place.disc }
@@ -41,9 +106,18 @@ pub view PotHandles() {
         on.focus={hand.choose(i)}
         on.blur={if hand.chosen == i and hand.carried_to is not none { hand.let_go() }}
         on.keydown={press_key(i, event)}
+        on.pointerdown={
+          if may_grip(event) {
+            hand.choose(i)
+            Window.focus("pot-{i}")
+          }
+        }
+        // A pointer's click only chooses the pot. One that comes from a key has no count.
         on.click={
-          hand.choose(i)
-          hand.lift_or_put_down()
+          if event.click_count == 0 {
+            hand.choose(i)
+            hand.lift_or_put_down()
+          }
         }
       ></button>
     }

@@ -1,8 +1,8 @@
 import test_tabs { BrowserTab, css, wait }
 
 import ../helpers {
-  best_shown, fire, move, open_commission, remark, scores_shown, tab_to, throw_at,
-  wait_for_clear_air, wait_for_kiln,
+  best_shown, fire, move, open_commission, remark, scores_shown, scoops_left, spot, tab_to,
+  throw_at, wait_for_clear_air, wait_for_kiln,
 }
 
 with test_tabs
@@ -119,4 +119,79 @@ test "a kiln with fewer pots can follow one whose last pot is in hand" {
   tab.click("Kiln before")
   wait_for_kiln(tab)
   expect remark(tab).ends_with(at_home) and tab.count(css(".handles button")) == 4
+}
+
+fn point_at(tab: BrowserTab, x: Int, y: Int) {
+  at = spot(tab, x, y)
+  tab.point_at(css(".kiln"), at.0, at.1)
+}
+
+fn drag_urn(tab: BrowserTab, right: Int, front: Int) {
+  point_at(tab, 441, 999)
+  tab.pointer_down()
+  point_at(tab, 441 + right, 999 + front)
+}
+
+test "a mouse carries a pot over anything and puts it down, and then space lights the kiln" {
+  set_time_limit(120s)
+  tab = open_commission()
+  drag_urn(tab, -441, -2700)
+  expect remark(tab).ends_with("It wouldn’t fit: too near the flue.")
+  point_at(tab, 6500, 999)
+  expect remark(tab).ends_with("It wouldn’t fit: too near the wall.")
+  point_at(tab, 1441, 499)
+  expect remark(tab).ends_with("It would fit.")
+  tab.pointer_up()
+  expect remark(tab) == "The cobalt urn is 500 back and 1,000 right."
+  tab.press("space")
+  expect scoops_left(tab) == "3 scoops left"
+}
+
+test "a drag moves nothing if it's refused or canceled, or if the kiln is lit" {
+  set_time_limit(120s)
+  tab = open_commission()
+  drag_urn(tab, 0, 2000)
+  tab.pointer_up()
+  expect remark(tab) == "The cobalt urn stays where it was: too near the firebox."
+
+  for key in ["escape", "r"] {
+    drag_urn(tab, 1000, 0)
+    tab.press(key)
+    point_at(tab, 2000, 999)
+    tab.pointer_up()
+    expect remark(tab) == "The cobalt urn is in its own place."
+  }
+
+  tab.click("Light the kiln")
+  drag_urn(tab, 1000, 0)
+  tab.pointer_up()
+  tab.press("r")
+  expect setting(tab).all(said => said == at_home)
+}
+
+test "a click or a tap chooses a pot, and doesn't lift it" {
+  set_time_limit(120s)
+  tab = open_commission()
+  tab.click("Lift the amber jar")
+  expect remark(tab) == "The amber jar is in its own place."
+    and tab.is_focused("Lift the amber jar")
+  tab.tap("Lift the moss bottle")
+  expect remark(tab) == "The moss bottle is in its own place."
+}
+
+test "a second finger takes no pot from the first, and an interrupted touch moves nothing" {
+  set_time_limit(120s)
+  tab = open_commission()
+  (urn, jar, aside) = (spot(tab, 441, 999), spot(tab, -1539, -2225), spot(tab, 1441, 999))
+  for is_interrupted in [true, false] {
+    tab.finger_down(css(".kiln"), urn.0, urn.1)
+    tab.finger_move(css(".kiln"), aside.0, aside.1)
+    tab.finger_down(css(".kiln"), jar.0, jar.1, finger: 2)
+    tab.finger_move(css(".kiln"), jar.0 - 40.0, jar.1, finger: 2)
+    tab.finger_up(finger: 2)
+    expect remark(tab) == "Lifted, 1,000 right. It would fit."
+    if is_interrupted { tab.cancel_touch() } else { tab.finger_up() }
+    expect setting(tab)
+      == [at_home, at_home, if is_interrupted { at_home } else { "1,000 right." }, at_home]
+  }
 }
