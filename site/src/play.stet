@@ -37,6 +37,8 @@ pub live is_commission = @game.is_commission()
 pub live is_lit = @game.is_lit
 pub live is_open = @game.is_open
 pub live orders = @game.orders()
+pub live last_throws = @game.last_throws
+pub live potters_throws = @game.potters_throws()
 pub live scores = @game.scores()
 pub live total = @game.total()
 pub live fill = @game.fill()

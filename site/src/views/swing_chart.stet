@@ -21,10 +21,13 @@ pub view SwingChart() {
       <text x="0" y="65">"Right"</text>
       <text x="300" y="12" text-anchor="end">"The damper’s swing"</text>
       <polyline points={curve}/>
-      if play.shows_hints {
-        for i, tick in play.current.plan.throws key i {
+      if play.shows_hints and play.potters_throws is some(throws) {
+        for i, tick in throws key i {
           <circle class="hint" cx={x_at(tick)} cy={y_at(tick)} r="8"/>
         }
+      }
+      for i, tick in play.last_throws key i {
+        <circle class="last-try" cx={x_at(tick)} cy={y_at(tick)} r="3.5"/>
       }
       for i, tick in play.firing.throws key i {
         <circle class="thrown" cx={x_at(tick)} cy={y_at(tick)} r="3.5"/>
@@ -40,5 +43,12 @@ pub view SwingChart() {
       />
       "Show when the potter throws"
     </label>
+    if play.is_commission {
+      <p id="no-rings" role="status">
+        if play.shows_hints and play.potters_throws is none {
+          "No rings: this isn’t the potter’s setting."
+        }
+      </p>
+    }
   </section>
 }

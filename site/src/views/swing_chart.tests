@@ -1,6 +1,9 @@
 import test_tabs { BrowserTab, css, wait }
 
-import ../helpers { open_game, scoops_left, throw_after, wait_for_kiln }
+import ../helpers {
+  move, open_commission, open_game, scoops_left, throw_after, throw_at, wait_for_clear_air,
+  wait_for_kiln,
+}
 
 with test_tabs
 
@@ -62,4 +65,64 @@ test "the dot is at the top, by the word Left, when the damper is hard left" {
   tab = open_game()
   wait(3.5s)
   expect tab.attribute(css(".now"), "cy") == "11"
+}
+
+fn ticks_at(tab: BrowserTab, mark: Str) -> List<Int> {
+  List.filled_by(tab.count(css(mark)), i => {
+    (60.0 * seconds_at(tab, "circle:nth-child({i + 1} of {mark})")).round().to_int_clamped()
+  })
+}
+
+test "setting a commission as the potter does, and throwing at each ring, fills it with par" {
+  set_time_limit(5m)
+  (number, par) = each((1, 2), (3, 4), (7, 4), (20, 5), (999_999, 5))
+  tab = open_commission(number)
+  tab.click("Set it as the potter does")
+  tab.click(hints)
+  wait(1s)
+  tab.click("Light the kiln")
+  throw_at(tab, ticks_at(tab, ".hint"))
+  wait_for_clear_air(tab)
+  tab.click("Open the kiln")
+  expect tab.texts(css("h2")) == ["Filled with {par} scoops"]
+  expect tab.texts(css("#kiln-name small")) == ["Best {par} scoops, par {par}"]
+}
+
+test "the rings go while the setting isn't the potter's, and the page says why" {
+  set_time_limit(120s)
+  why = "No rings: this isn’t the potter’s setting."
+  tab = open_commission()
+  expect not tab.is_visible(why)
+  tab.click(hints)
+  expect tab.count(css(".hint")) == 0 and tab.is_visible(why)
+  tab.click("Set it as the potter does")
+  expect ticks_at(tab, ".hint") == [30, 420] and not tab.is_visible(why)
+  tab.click("Turn clockwise")
+  expect tab.count(css(".hint")) == 0 and tab.is_visible(why)
+  tab.click("Turn anticlockwise")
+  expect tab.count(css(".hint")) == 2
+  _ = move(tab, "amber jar", "up", 400)
+  tab.click("Light the kiln")
+  expect tab.count(css(".hint")) == 0 and tab.is_visible(why)
+}
+
+test "a commission's last try stays faintly on the chart, until another kiln is shown" {
+  set_time_limit(120s)
+  tab = open_commission()
+  tab.click("Light the kiln")
+  throw_at(tab, [150, 420, 810])
+  for key in ["r", "r", "space", "r", "space"] {
+    tab.press(key)
+    expect ticks_at(tab, ".last-try") == [150, 420, 810] and tab.count(css(".thrown")) == 0
+  }
+
+  throw_at(tab, [30])
+  tab.press("r")
+  expect ticks_at(tab, ".last-try") == [30]
+
+  // A plain kiln has no such marks.
+  tab.click("Commission")
+  wait_for_kiln(tab)
+  for key in ["space", "r"] { tab.press(key) }
+  expect tab.count(css(".last-try")) == 0
 }
