@@ -43,6 +43,17 @@ h1 {
   font-size: clamp(1.1rem, 4vw, 1.8rem);
 }
 
+/* The header has to keep to the height of its buttons, so the switch goes under a smaller title. */
+@media (max-width: 40rem) {
+  .title { display: grid; flex: none; }
+  .title h1 { font-size: clamp(0.95rem, 4vw, 1.1rem); line-height: 1.25rem; }
+  .title label { gap: 0.3rem; min-height: 1.5rem; font-size: 0.75rem; }
+}
+
+@media (max-width: 24rem) {
+  .game > header button { width: 2.125rem; min-width: 0; }
+}
+
 p,
 h1,
 h3 {

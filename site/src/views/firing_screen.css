@@ -1,4 +1,5 @@
 main {
+  --not-for-kiln: 5.5rem;
   display: grid;
   grid-template-columns: minmax(0, 1fr) min(19.5rem, 45%);
   align-items: center;
@@ -92,23 +93,33 @@ aside {
   .lead, .legend { order: 1; }
 }
 
-/* Upright, the kiln is about 85vw high, and the rest make do with the room that's left under it. */
+/* A commission has more to say. */
+@media (max-height: 48rem) {
+  .commission { align-items: start; }
+  .commission aside { row-gap: 0.4rem; }
+  .commission :is(.lead, #pot-keys, .legend) { order: 1; }
+}
+
+/* Upright, the kiln is about 85vw high, and the rest make do with the room that's left under it.
+   In a window that's nearly square, the kiln shrinks to leave them 8rem. */
 @media (max-width: 56rem) and (orientation: portrait) {
   main {
-    --room: calc(100dvh - 3.5rem - 85vw);
+    --not-for-kiln: 11.5rem;
+    --room: max(8rem, 100dvh - 3.5rem - 85vw);
     grid-template-columns: minmax(0, 1fr);
     align-content: start;
     gap: 0;
   }
 
   aside, .salt { gap: 0.4rem 0.75rem; }
-  .lead, .legend { order: 1; }
+  .lead, #pot-keys, .legend { order: 1; }
   .lead { font-size: 0.95rem; }
   .legend { gap: 0; }
 
   @media (height > calc(85vw + 15rem)) {
     aside { --chart-height: calc(var(--room) - 8rem); }
-    aside > :global(.timing) { order: -1; }
+    .commission aside { --chart-height: calc(var(--room) - 9rem); }
+    aside:has(.salt) > :global(.timing) { order: -1; }
   }
 
   /* With less than 11.5rem of room, the salt and the chart go side by side. */
@@ -120,24 +131,7 @@ aside {
       font-size: 0.85rem;
     }
 
-    aside > :global(:not(section)) { grid-column: 1 / -1; }
+    aside > :global(:not(section)), aside:not(:has(.salt)) > :global(section) { grid-column: 1 / -1; }
     .choices { grid-template-columns: repeat(auto-fit, minmax(6rem, 1fr)); }
-  }
-
-  /* In a window that's nearly square, there's only room for one row. */
-  @media (height <= calc(85vw + 8rem)) {
-    aside {
-      --chart-height: max(2.5rem, var(--room));
-      grid-template-columns: 13rem minmax(0, 1fr);
-    }
-
-    aside > :global(.timing) { grid-template-columns: minmax(0, 1fr) 10rem; align-items: center; }
-    .salt { grid-template-columns: 5.5rem minmax(0, 1fr); }
-    .scoops { flex-wrap: wrap; gap: 0; }
-    .scoops svg { width: 0.9rem; }
-    .scoops span { width: 100%; }
-    #throw { min-height: 2.5rem; padding: 0; }
-    #throw span { display: none; }
-    .choices { grid-column: 1 / -1; }
   }
 }

@@ -9,7 +9,7 @@ import ./swing_chart { SwingChart }
 import ./tally { Tally }
 
 pub view FiringScreen() {
-  <main>
+  <main class.commission={play.is_commission}>
     <KilnPicture/>
     <aside>
       <p class="lead">

@@ -12,3 +12,9 @@ p {
 }
 
 small { color: #b9a594; }
+
+/* A record and its par may take two lines here. */
+@media (max-width: 28rem) {
+  p { line-height: 1.1; }
+  small { font-size: 0.75rem; }
+}

@@ -1,6 +1,6 @@
 .kiln {
   display: grid;
-  width: min(100%, max(16rem, (100dvh - 5.5rem) * 10 / 9));
+  width: min(100%, max(16rem, (100dvh - var(--not-for-kiln)) * 10 / 9));
   margin-inline: auto;
 }
 
