@@ -63,6 +63,7 @@ fn press_key(event: KeyEvent) {
   claim Game.throw_salt.calls.size <= 1
   claim if event.repeat { Game.throw_salt never called }
   claim before Game.throw_salt(_) { command_for returned some(:throw_salt) }
+  claim if Game.light called { Game.throw_salt never called }
 
   command = command_for(event) else return
   match command {

@@ -1,7 +1,7 @@
 import sim
 import test_tabs { BrowserTab, css, open_tab, wait }
 
-import ./helpers { open_game, scoops_left }
+import ./helpers { open_commission, open_game, scoops_left }
 
 with test_tabs
 
@@ -82,6 +82,11 @@ test "on a phone, the kiln and its button are in view together, and nothing spil
 test "the page survives random use" {
   set_time_limit(5m)
   open_game().run_random_steps(40)
+}
+
+test "a commission survives random use" {
+  set_time_limit(5m)
+  open_commission().run_random_steps(40)
 }
 
 test "space on another control works that control, and throws nothing" {

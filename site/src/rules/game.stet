@@ -6,7 +6,7 @@ import ./firing { Firing }
 import ./geometry { Point }
 import ./grading { Order, Score }
 import ./kiln { Kiln }
-import ./layout { Layout }
+import ./layout { Layout, Place }
 import ./par { Par }
 import ./scorecard
 
@@ -103,6 +103,12 @@ pub fn Game.is_commission(self) -> Bool { @par is not none }
 
 // These four change nothing once the kiln is lit.
 pub fn Game.put_down(edit self, index: Int, at: Point) {
+  require 0 <= index < @kiln.pots.size
+  claim every i, was in old @layout.places {
+    is_put_down = i == index and not @is_lit and (old @layout).refusal(index, at) is none
+    @layout.places[i] == if is_put_down { Place { ..was, disc: was.landing(at) } } else { was }
+  }
+
   if @is_lit { return }
   @layout.put_down(index, at)
   @firing = Firing(@layout.discs(), @firing.scoops, tick: @firing.tick)

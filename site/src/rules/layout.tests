@@ -1,5 +1,7 @@
+import ./coat
 import ./geometry { Coordinate }
 import ./kiln { Kiln }
+import ./vapor { Wisp, WispNumber }
 import ./vector
 
 const homes: List<Disc> = [
@@ -109,4 +111,23 @@ test "whatever is tried, the gaps can be measured, and at most two pots are away
 
 fn gap(a: Disc, b: Disc) -> F64 {
   vector.between(a.center, b.center).length() - F64(a.radius + b.radius)
+}
+
+test "vapor stays inside the wall, even with two pots moved as near to it as they can be" (
+  degrees: (u16, u16),
+  number: WispNumber,
+  thrown_at: u16,
+) {
+  var layout = own()
+  for (pot, angle) in [(jar, degrees.0), (urn, degrees.1)] {
+    furthest = F64(5000 - 521 - homes[pot].radius)
+    layout.put_down(pot, vector.toward(F64(angle).to_radians()).times(furthest).nearest_point())
+  }
+
+  pots = layout.discs()
+  var wisp = Wisp(number), coats = List.filled(4, coat.bare_coat())
+  while wisp.is_airborne() {
+    _ = wisp.drift(Int(thrown_at) + wisp.age, pots, edit coats)
+    expect vector.of(wisp.at).length() < 5000.0
+  }
 }

@@ -24,6 +24,7 @@ canvas {
   position: absolute;
   top: 0;
   justify-self: center;
+  pointer-events: none;
 }
 
 h3 {
