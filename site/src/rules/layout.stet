@@ -50,6 +50,24 @@ pub fn Layout.new(homes: [Disc]) -> Layout {
   Layout { places: homes.map(home => Place { home, disc: home }) }
 }
 
+// The same pots, all set at once, so that one may stand where another has left. It's none if that
+// breaks a rule of setting.
+pub fn Layout.with_places(self, take places: List<Place>) -> Layout? {
+  proved require places.map(place => place.home) == @places.map(place => place.home)
+  proved require every place in places { place.disc.radius == place.home.radius }
+  claim (result is not none)
+    == (clearance.all_stand_clear(places.map(place => place.disc))
+      and places.count(place => place.is_moved()) <= 2)
+  claim if result is some(layout) { layout.places == places }
+
+  if places.count(place => place.is_moved()) > most_moved { return none }
+  for i, place in places {
+    if obstacle(places, i, place.disc) is not none { return none }
+  }
+
+  Layout { places }
+}
+
 pub fn Layout.discs(self) -> List<Disc> {
   claim result == @places.map(place => place.disc) and vapor.has_room(result)
 
@@ -84,10 +102,15 @@ pub fn Layout.refusal(self, index: Int, at: Point) -> Refusal? {
     return :two_are_moved
   }
 
+  obstacle(@places, index, disc)
+}
+
+// What the pot with this index would be too near, if it stood on this disc.
+fn obstacle(places: [Place], index: Int, disc: Disc) -> Refusal? {
   if setting.wall_room(disc) < 0 { return :wall }
   if not are_apart(disc, draft.flue, setting.flue_gap) { return :flue }
   if not are_apart(disc, draft.firebox, setting.firebox_gap) { return :firebox }
-  for i, other in @places {
+  for i, other in places {
     if i != index and not are_apart(disc, other.disc, setting.pot_gap) { return :pot(i) }
   }
 
