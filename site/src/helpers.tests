@@ -41,6 +41,17 @@ pub fn fire(tab: BrowserTab, ticks: [Int]) -> Text {
 
 pub fn remark(tab: BrowserTab) -> Text { tab.texts(css("#remark"))[0] }
 
+// What the page says of each pot in kiln 1.
+pub fn setting(tab: BrowserTab) -> List<Text> {
+  ["rust gourd", "amber jar", "cobalt urn", "moss bottle"].map(pot => {
+    tab.focus("Lift the {pot}")
+    tab.press("escape")
+    remark(tab).replace("The {pot} is ", "")
+  })
+}
+
+pub const at_home = "in its own place."
+
 pub fn tab_to(tab: BrowserTab, target: Str, key: Str = "tab") {
   for _ in 0..10 {
     if not tab.is_focused(target) { tab.press(key) }

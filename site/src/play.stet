@@ -8,6 +8,7 @@ import ./rules/draft
 import ./rules/game { Game }
 import ./rules/geometry { Point }
 import ./rules/kiln { Kiln, KilnNumber }
+import ./rules/link
 import ./sounds
 
 const tick_ms = 1000.0 / draft.ticks_per_second
@@ -20,6 +21,7 @@ const time_to_announce = 150ms
 
 pub live addressed: KilnNumber = KilnNumber.of(router.query("kiln")?.to_int() else 1) else 1
 pub live addresses_commission = router.query("commission") == "1"
+live addressed_setting: Text? = if @addresses_commission { router.query("set") } else { none }
 
 var game = addressed_game()
 pub var shows_hints = false
@@ -46,7 +48,14 @@ pub live can_open = @game.can_open()
 pub live is_setting = @arrival is :being_set
 pub live can_set = not @is_lit and @arrival is :with_the_page | :at(_)
 
-fn addressed_game() -> Game { Game(Kiln(@addressed), is_commission: @addresses_commission) }
+pub live has_unusable_link =
+  @can_set and @addressed_setting is some(text) and link.parse(text, @layout) is none
+
+fn addressed_game() -> Game {
+  var fresh = Game(Kiln(@addressed), is_commission: @addresses_commission)
+  if @addressed_setting is some(text) { fresh.set_by_link(text) }
+  fresh
+}
 
 pub fn put_down(index: Int, at: Point) {
   if @can_set { @game.put_down(index, at) }

@@ -7,6 +7,7 @@ import ./geometry { Point }
 import ./grading { Order, Score }
 import ./kiln { Kiln }
 import ./layout { Layout, Place }
+import ./link
 import ./par { Par }
 import ./scorecard
 
@@ -101,7 +102,7 @@ pub fn Game.again(self) -> Game {
 
 pub fn Game.is_commission(self) -> Bool { @par is not none }
 
-// These four change nothing once the kiln is lit.
+// These five change nothing once the kiln is lit.
 pub fn Game.put_down(edit self, index: Int, at: Point) {
   require 0 <= index < @kiln.pots.size
   claim every i, was in old @layout.places {
@@ -132,6 +133,13 @@ pub fn Game.set_as_potter(edit self) {
   if @is_lit { return }
   way = @par else panic("only a commission is ever unlit")
   @layout.put_back(way.turns)
+  @firing = Firing(@layout.discs(), @firing.scoops, tick: @firing.tick)
+}
+
+// A text that can't be used changes nothing either.
+pub fn Game.set_by_link(edit self, text: Str) {
+  if @is_lit { return }
+  @layout = link.parse(text, @layout) else return
   @firing = Firing(@layout.discs(), @firing.scoops, tick: @firing.tick)
 }
 

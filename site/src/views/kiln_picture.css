@@ -14,3 +14,14 @@ canvas {
 }
 
 .lit canvas { cursor: pointer; }
+
+p {
+  grid-area: 1 / 1;
+  place-self: start center;
+  padding: 0.15em 0.75em;
+  border: 1px solid #ff8d8d;
+  border-radius: var(--radius);
+  background: #140c0a;
+  font-size: clamp(0.8rem, 2.5vmin, 1.1rem);
+  pointer-events: none;
+}

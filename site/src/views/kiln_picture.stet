@@ -54,5 +54,7 @@ pub view KilnPicture() {
       on.mount={await animate(element)}
     ></canvas>
     if not play.is_lit { <PotHandles/> }
+    // This lies over the back wall, since a phone has no room to spare beside the controls.
+    if play.has_unusable_link { <p role="alert">"That link's setting couldn't be used."</p> }
   </div>
 }

@@ -122,3 +122,21 @@ test "a carried pot shows whether it would fit, and once it's down the arcs foll
   wait(7s)
   expect color_beside(tab, moved, 11, 350).b > 180
 }
+
+// How much of the dashed ring around a pot's own place shows, of 30 points along it.
+fn marks_around(tab: BrowserTab, home: Disc) -> Int {
+  ring = List.filled_by(30, strip => {
+    (angle, radius) = (F64(strip * 12).to_radians(), F64(home.radius))
+    (x, y) = (F64(home.center.x), F64(home.center.y + 366))
+    color_over(tab, x + radius * angle.cos(), y + radius * angle.sin())
+  })
+
+  ring.count(color => color.r == 0xe9 and color.g == 0xd5 and color.b == 0xbd)
+}
+
+test "a link marks the own places of the pots that it moves, and no others" {
+  set_time_limit(120s)
+  tab = open_game("/?kiln=1&commission=1&set=1_0_0_29.2_0_-400_0.3_500_0_2")
+  wait(250ms)
+  expect Kiln(1).pots.map(pot => marks_around(tab, pot.disc) > 0) == [false, true, true, false]
+}

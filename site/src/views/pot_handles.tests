@@ -1,22 +1,11 @@
 import test_tabs { BrowserTab, css, wait }
 
 import ../helpers {
-  best_shown, fire, move, open_commission, remark, scores_shown, scoops_left, spot, tab_to,
-  throw_at, wait_for_clear_air, wait_for_kiln,
+  at_home, best_shown, fire, move, open_commission, remark, scores_shown, scoops_left, setting,
+  spot, tab_to, throw_at, wait_for_clear_air, wait_for_kiln,
 }
 
 with test_tabs
-
-// What the page says of each pot in kiln 1.
-fn setting(tab: BrowserTab) -> List<Text> {
-  ["rust gourd", "amber jar", "cobalt urn", "moss bottle"].map(pot => {
-    tab.focus("Lift the {pot}")
-    tab.press("escape")
-    remark(tab).replace("The {pot} is ", "")
-  })
-}
-
-const at_home = "in its own place."
 
 test "a keyboard alone can move a pot and fill the commission, and the plain kiln is as it was" {
   set_time_limit(5m)
