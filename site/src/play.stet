@@ -58,16 +58,21 @@ fn addressed_game() -> Game {
 }
 
 pub fn put_down(index: Int, at: Point) {
-  if @can_set { @game.put_down(index, at) }
+  if not @can_set { return }
+  @game.put_down(index, at)
+  keep_setting()
 }
 
 pub fn turn(index: Int, strips: Int) {
-  if @can_set { @game.turn(index, strips) }
+  if not @can_set { return }
+  @game.turn(index, strips)
+  keep_setting()
 }
 
 pub fn put_all_back() {
   if not @can_set { return }
   @game.put_all_back()
+  keep_setting()
   hand.let_go()
   ready_to_throw()
 }
@@ -75,8 +80,17 @@ pub fn put_all_back() {
 pub fn set_as_potter() {
   if not @can_set { return }
   @game.set_as_potter()
+  keep_setting()
   hand.let_go()
   ready_to_throw()
+}
+
+// No task restarts on `set`, so this interrupts nothing.
+fn keep_setting() {
+  match link.write(@layout) {
+    some(text) => router.replace("?kiln={@current.number}&commission=1&set={text}")
+    none => router.replace("?kiln={@current.number}&commission=1")
+  }
 }
 
 pub fn light(pressed_at: F64) {

@@ -1,9 +1,10 @@
 // A commission's setting in the address.
+import sim
 import test_tabs { BrowserTab, css, wait }
 
 import ./helpers {
-  at_home, best_shown, fire, open_game, scoops_left, scores_shown, setting, throw_at,
-  wait_for_clear_air,
+  at_home, best_shown, fire, move, open_commission, open_game, remark, scoops_left, scores_shown,
+  setting, throw_at, wait_for_clear_air, wait_for_kiln,
 }
 
 with test_tabs
@@ -93,4 +94,123 @@ test "on a phone, the word about a link is in view, and covers no pot or control
     light = tab.bounding_box(css("#light"))
     expect light.y + light.height <= F64(height)
   }
+}
+
+test "the address follows each move and turn, as the instructions say" {
+  set_time_limit(5m)
+  tab = open_commission()
+  expect tab.has_text(css("#pot-keys"), "address keeps your setting")
+  _ = move(tab, "amber jar", "up", 400)
+  expect tab.address() == "{commission}&set=2_0_-400_0"
+  _ = move(tab, "cobalt urn", "right", 500)
+  for _ in 0..2 { tab.click("Turn clockwise") }
+  tab.press_in("Lift the rust gourd", "q")
+  expect tab.address() == "{commission}&set=1_0_0_29.2_0_-400_0.3_500_0_2"
+  expect move(tab, "rust gourd", "right", 300).ends_with("two pots are already moved.")
+  expect tab.address() == "{commission}&set=1_0_0_29.2_0_-400_0.3_500_0_2"
+  tab.click("Put all back")
+  expect tab.address() == commission
+}
+
+test "the player can go on from a link, and the word about a bad one goes with it" {
+  set_time_limit(5m)
+  tab = open_link("3_500_0_2.2_0_-400_0")
+  _ = move(tab, "amber jar", "down", 200)
+  expect tab.address() == "{commission}&set=3_500_0_2"
+  tab.visit("{commission}&set=2_0_0_4.x")
+  expect tab.is_visible(unusable)
+  tab.press("e")
+  expect tab.address() == "{commission}&set=1_0_0_1" and not tab.is_visible(unusable)
+}
+
+test "the potter's setting has its rings in another browser" {
+  set_time_limit(5m)
+  tab = open_commission()
+  tab.click("Set it as the potter does")
+  expect tab.address() == "{commission}&set=1_0_0_29.4_0_0_29"
+  other = open_game(tab.address(), browser: "phone")
+  other.press("h")
+  expect other.count(css(".hint")) == 2
+}
+
+test "a link gives its setting when a pot stands where a later one has left" {
+  set_time_limit(5m)
+  tab = open_commission()
+  _ = move(tab, "moss bottle", "right", 4200)
+  _ = move(tab, "cobalt urn", "left", 2000)
+  _ = move(tab, "cobalt urn", "down", 1000)
+  expect tab.address() == "{commission}&set=3_-2000_1000_0.4_4200_0_0"
+  other = open_game(tab.address(), browser: "phone")
+  expect setting(other) == [at_home, at_home, "1,000 forward and 2,000 left.", "4,200 right."]
+}
+
+test "setting adds no step for Back, which returns to the setting that was left" {
+  set_time_limit(5m)
+  tab = open_game("/?kiln=1")
+  tab.click("Commission")
+  wait_for_kiln(tab)
+  for _ in 0..4 { tab.press_in("Lift the amber jar", "e") }
+  tab.click("Kiln after")
+
+  // Neither kiln can be set while the notice is up.
+  tab.press("e")
+  wait_for_kiln(tab)
+  expect tab.address() == "/?kiln=2&commission=1"
+  for pot in 0..4 {
+    tab.focus(css("#pot-{pot}"))
+    expect remark(tab).ends_with(at_home)
+  }
+
+  turned: List<Text> = [at_home, "in its own place, turned 4 strips clockwise.", at_home, at_home]
+  tab.back()
+  wait_for_kiln(tab)
+  expect tab.is_visible("Light the kiln") and setting(tab) == turned
+  tab.back()
+  wait_for_kiln(tab)
+  expect tab.address() == "/?kiln=1" and scoops_left(tab) == "3 scoops left"
+  tab.forward()
+  wait_for_kiln(tab)
+  expect tab.address() == "{commission}&set=2_0_0_4" and setting(tab) == turned
+}
+
+test "Kiln before, Next kiln and the switch drop the setting" {
+  set_time_limit(5m)
+  (way, address) = each(
+    ("Kiln before", commission),
+    ("Next kiln", "/?kiln=3&commission=1"),
+    ("Commission", "/?kiln=2"),
+  )
+  tab = open_game("/?kiln=2&commission=1&set=1_0_0_1")
+  if way == "Next kiln" { _ = fire(tab, [0]) }
+  tab.click(way)
+  expect tab.address() == address
+}
+
+test "the address waits for a pot to be put down, and then changes without interrupting" {
+  set_time_limit(5m)
+
+  // A page's first kiln is shown in another way than those that it moves to.
+  tab = open_game(each(commission, "/?kiln=1"))
+  if not tab.is_checked("Commission") { tab.click("Commission") }
+  wait_for_kiln(tab)
+  tab.resize(320, 568)
+  tab.press("h")
+  tab.click("Light the kiln")
+  throw_at(tab, [150])
+  tab.press("r")
+  for _ in 0..4 { tab.press_in("Lift the amber jar", "up") }
+  tab.scroll_by(css("main"), 0.0, 60.0)
+  wait(500ms)
+  top = tab.bounding_box(css("html")).y
+  expect top < 0.0 and tab.address() == commission
+  sim.always(
+    () => tab.count(css(".setting span")) == 0,
+    () => {
+      tab.press("enter")
+      wait(1s)
+    },
+  )
+  expect tab.address() == "{commission}&set=2_0_-400_0" and tab.is_focused("Lift the amber jar")
+  expect tab.is_checked("Show when the potter throws") and tab.count(css(".last-try")) == 1
+  expect tab.bounding_box(css("html")).y == top
 }

@@ -24,7 +24,8 @@ pub view FiringScreen() {
       if not play.is_lit {
         <p id="pot-keys">
           "Turn any pot, and move up to two. Drag one, or Tab to it and carry it with the arrow keys. "
-          "Enter puts it down, and Escape cancels. Q and E turn it."
+          "Enter puts it down, and Escape cancels. Q and E turn it. "
+          "The page’s address keeps your setting, so you can send it as a link."
         </p>
       }
       <ul class="legend">

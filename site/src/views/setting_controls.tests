@@ -52,7 +52,7 @@ test "however the kiln is lit, that press throws nothing, and the next one does"
   }
 }
 
-test "turning a pot turns its order, and the setting stays for the next try but not for a reload" {
+test "turning a pot turns its order, and the setting stays for the next try and for a reload" {
   set_time_limit(5m)
   tab = open_commission()
   expect fire(tab, [150, 420]) == "Not filled" and scores_shown(tab) == "100 44 85 98"
@@ -69,6 +69,9 @@ test "turning a pot turns its order, and the setting stays for the next try but 
   expect tab.count(css(".pots li:nth-child(2) .wish-gloss.finish-gloss")) >= 4
 
   tab.reload()
+  tab.focus("Lift the amber jar")
+  expect remark(tab) == "The amber jar is in its own place, turned 4 strips clockwise."
+  tab.click("Put all back")
   tab.press_in("Lift the amber jar", "q")
   for _ in 0..2 { tab.press_in("Turn anticlockwise", "space") }
 
