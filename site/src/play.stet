@@ -31,6 +31,9 @@ type Arrival = with_the_page | being_set | being_painted | at(F64)
 
 var arrival = Arrival.with_the_page
 
+// How many times Back or Forward has led to a commission.
+var returns_made = 0
+
 pub live current = @game.kiln
 pub live layout = @game.layout
 pub live firing = @game.firing
@@ -177,11 +180,22 @@ fn go_to(number: Int, to_commission: Bool) {
   }
 }
 
+// Back and Forward can jump to another setting of the commission that's shown, or bring the whole
+// page back just as it was left. Neither changes the kiln in the address.
+task count_returns {
+  window.on_popstate(_ => count_return())
+  window.on_pageshow(event => if event.persisted { count_return() })
+}
+
+fn count_return() {
+  if @addresses_commission { @returns_made += 1 }
+}
+
 // Back, Forward and a reload start a new firing, but Stet restores the scroll that the kiln was
 // left at, and keeps trying while the page is too short for it. So give it room to finish, and undo
 // that before the next frame is painted.
 task undo_restored_scroll {
-  restart on @addressed, @addresses_commission
+  restart on @addressed, @addresses_commission, @returns_made
 
   style = document.document_element.style
   style.set_property("min-height", "10000vh")
@@ -191,13 +205,13 @@ task undo_restored_scroll {
 }
 
 task follow_address {
-  restart on @addressed, @addresses_commission
+  restart on @addressed, @addresses_commission, @returns_made
 
   // Setting a kiln holds the page up, so the browser first gets a frame in which to say so.
   claim before Kiln.new(_) { Window.next_frame returned _ }
 
   is_shown = @addressed == @current.number and @addresses_commission == @is_commission
-  if @arrival is :with_the_page and is_shown { return }
+  if @arrival is :with_the_page and is_shown and @returns_made == 0 { return }
   @arrival = :being_set
   _ = await Window.next_frame()
   await sleep(time_to_announce)

@@ -214,3 +214,18 @@ test "the address waits for a pot to be put down, and then changes without inter
   expect tab.is_checked("Show when the potter throws") and tab.count(css(".last-try")) == 1
   expect tab.bounding_box(css("html")).y == top
 }
+
+// A test can't jump two steps of history, so a fragment puts two settings of a kiln side by side.
+test "Back and Forward between two settings of one commission give each of them, unlit" {
+  set_time_limit(5m)
+  tab = open_link("1_0_0_1")
+  tab.visit("{commission}&set=1_0_0_1#again")
+  wait(1s)
+  tab.press("e")
+  for (way, turned) in [("back", "1 strip"), ("forward", "2 strips")] {
+    tab.click("Light the kiln")
+    if way == "back" { tab.back() } else { tab.forward() }
+    wait_for_kiln(tab)
+    expect remark(tab) == "The rust gourd is in its own place, turned {turned} clockwise."
+  }
+}
