@@ -55,6 +55,9 @@ pub live has_unusable_link =
   @can_set and @addressed_setting is some(text) and link.parse(text, @layout) is none
 
 fn addressed_game() -> Game {
+  claim result.firing.throws.is_empty() and result.is_lit == not result.is_commission()
+  claim never uses Storage.set
+
   var fresh = Game(Kiln(@addressed), is_commission: @addresses_commission)
   if @addressed_setting is some(text) { fresh.set_by_link(text) }
   fresh
@@ -209,6 +212,9 @@ task follow_address {
 
   // Setting a kiln holds the page up, so the browser first gets a frame in which to say so.
   claim before Kiln.new(_) { Window.next_frame returned _ }
+
+  // Opening a link throws no salt and changes no record.
+  claim Game.throw_salt never called and records.note never called
 
   is_shown = @addressed == @current.number and @addresses_commission == @is_commission
   if @arrival is :with_the_page and is_shown and @returns_made == 0 { return }

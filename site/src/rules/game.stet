@@ -138,6 +138,12 @@ pub fn Game.set_as_potter(edit self) {
 
 // A text that can't be used changes nothing either.
 pub fn Game.set_by_link(edit self, text: Str) {
+  claim if not @is_lit and link.parse(text, old @layout) is some(linked) {
+    @layout == linked
+  } else {
+    identical(self, old self)
+  }
+
   if @is_lit { return }
   @layout = link.parse(text, @layout) else return
   @firing = Firing(@layout.discs(), @firing.scoops, tick: @firing.tick)

@@ -18,7 +18,9 @@ fn entry_for(index: Int, place: Place) -> Entry {
 fn Entry.text(self) -> Text { "{@pot}_{@right}_{@forward}_{@turn}" }
 
 fn parse_entry(text: Str) -> Entry? {
-  [pot, right, forward, turn] = text.split('_').list() else return none
+  (pot, some(after_pot)) = text.cut('_') else return none
+  (right, some(after_right)) = after_pot.cut('_') else return none
+  (forward, some(turn)) = after_right.cut('_') else return none
   Entry {
     pot: try pot.to_int(),
     right: try right.to_int(),
@@ -37,26 +39,148 @@ fn Entry.place_from(self, home: Disc) -> Place? {
   Place { home, disc: Disc { ..home, center }, turn: @turn }
 }
 
-// It's none if no pot is moved or turned.
-pub fn write(layout: Layout) -> Text? {
-  var entries = List<Text>()
-  for i, place in layout.places {
-    if place.is_moved() or place.turn != 0 { entries.push(entry_for(i, place).text()) }
+fn is_changed(place: Place) -> Bool { place.is_moved() or place.turn != 0 }
+
+fn entries_for(layout: Layout) -> List<Entry> {
+  claim every entry in result {
+    1 <= entry.pot <= layout.places.size
+      and is_changed(layout.places[entry.pot - 1])
+      and entry == entry_for(entry.pot - 1, layout.places[entry.pot - 1])
   }
 
-  if entries.is_empty() { none } else { entries.join(".") }
+  claim every i, place in layout.places {
+    if is_changed(place) {
+      any entry in result { entry.pot == i + 1 }
+    }
+  }
+
+  claim every later in 0..result.size {
+    every earlier in 0..later { result[earlier].pot < result[later].pot }
+  }
+
+  var entries = List<Entry>()
+  for i, place in layout.places {
+    if is_changed(place) { entries.push(entry_for(i, place)) }
+  }
+
+  entries
 }
 
-// The same pots, set as the text says. It's none unless all of the text can be used.
-pub fn parse(text: Str, current: Layout) -> Layout? {
-  var places = current.places.map(place => Place { home: place.home, disc: place.home })
-  var named = List<Int>()
-  for part in text.split('.') {
-    entry = try parse_entry(part)
-    if not (1 <= entry.pot <= places.size) or named.has(entry.pot) { return none }
-    named.push(entry.pot)
-    places[entry.pot - 1] = try entry.place_from(places[entry.pot - 1].home)
+fn text_of(entries: [Entry]) -> Text { entries.map(entry => entry.text()).join(".") }
+
+fn parse_entries(text: Str) -> List<Entry>? { parse_each(text.split('.').list()) }
+
+fn parse_each(parts: [Str]) -> List<Entry>? {
+  claim (result is none) == any part in parts { parse_entry(part) is none }
+  claim if result is some(entries) {
+    entries.size == parts.size and every i, part in parts { parse_entry(part) == entries[i] }
+  }
+
+  var entries = List<Entry>()
+  for part in parts { entries.push(try parse_entry(part)) }
+
+  entries
+}
+
+// A pot that has no entry is in its own place, and isn't turned.
+fn place_of(entries: [Entry], pot: Int, home: Disc) -> Place? {
+  entry = entries.first_where(entry => entry.pot == pot) else return Place { home, disc: home }
+  entry.place_from(home)
+}
+
+// Whether the layout has the same pots as `current`, each where the entries put it.
+spec fn is_set_by(entries: [Entry], layout: Layout, current: Layout) -> Bool {
+  layout.places.size == current.places.size and every i, place in current.places {
+    place_of(entries, i + 1, place.home) == layout.places[i]
+  }
+}
+
+fn apply(entries: [Entry], current: Layout) -> Layout? {
+  spec names_pots_once = every i, entry in entries {
+    1 <= entry.pot <= current.places.size and every j in 0..i { entries[j].pot != entry.pot }
+  }
+
+  claim if result is some(layout) { names_pots_once and is_set_by(entries, layout, current) }
+  claim every layout: Layout {
+    if names_pots_once and is_set_by(entries, layout, current) { result == layout }
+  }
+
+  for i, entry in entries {
+    if not (1 <= entry.pot <= current.places.size) { return none }
+    if entries[..i].any(earlier => earlier.pot == entry.pot) { return none }
+  }
+
+  var places = List<Place>()
+  for i, place in current.places { places.push(try place_of(entries, i + 1, place.home)) }
+
+  prove every layout: Layout {
+    if is_set_by(entries, layout, current) { layout.places == places }
   }
 
   current.with_places(places)
+}
+
+// It's none if no pot is moved or turned.
+pub fn write(layout: Layout) -> Text? {
+  claim (result is none)
+    == every place in layout.places { place.disc == place.home and place.turn == 0 }
+
+  entries = entries_for(layout)
+  if entries.is_empty() { none } else { text_of(entries) }
+}
+
+// The same pots, set as the text says. It's none unless all of the text can be used.
+pub fn parse(text: Str, current: Layout) -> Layout? { apply(try parse_entries(text), current) }
+
+// A link gives exactly the setting that it was written for, however the same pots stood before.
+pub proof fn reads_back(layout: Layout, current: Layout) {
+  require layout.places.map(place => place.home) == current.places.map(place => place.home)
+  claim if write(layout) is some(text) { parse(text, current) == layout }
+
+  entries = entries_for(layout)
+  if entries.size > 0 { entries_read_back(entries) }
+  entries_give_layout(layout, current)
+}
+
+proof fn entry_reads_back(entry: Entry) {
+  claim parse_entry(entry.text()) == entry and not entry.text().has('.')
+
+  after_right = signed_decimal(entry.forward) + ['_'] + signed_decimal(entry.turn)
+  after_pot = signed_decimal(entry.right) + ['_'] + after_right
+  prove entry.text().bytes == signed_decimal(entry.pot) + ['_'] + after_pot
+  cut_join(signed_decimal(entry.pot), '_', after_pot)
+  cut_join(signed_decimal(entry.right), '_', after_right)
+  cut_join(signed_decimal(entry.forward), '_', signed_decimal(entry.turn))
+}
+
+proof fn entries_read_back(entries: [Entry]) {
+  require entries.size > 0
+  claim parse_entries(text_of(entries)) == some(entries)
+
+  texts = entries.map(entry => entry.text())
+  prove every entry in entries {
+    parse_entry(entry.text()) == entry and not entry.text().has('.')
+  } by {
+    entry_reads_back(entry)
+  }
+
+  splits_as_joined(texts)
+}
+
+proof fn splits_as_joined(texts: [Text]) {
+  require texts.size > 0 and every text in texts { not text.has('.') }
+  claim texts.join(".").parts('.') == texts.map(text => text.bytes)
+
+  if texts.size > 1 {
+    last = texts.size - 1
+    splits_as_joined(texts[..last])
+    parts_join(texts[..last].join("."), '.', texts[last])
+  }
+}
+
+proof fn entries_give_layout(layout: Layout, current: Layout) {
+  require layout.places.map(place => place.home) == current.places.map(place => place.home)
+  claim apply(entries_for(layout), current) == layout
+
+  prove is_set_by(entries_for(layout), layout, current)
 }
