@@ -148,6 +148,8 @@ proof fn entry_reads_back(entry: Entry) {
   after_right = signed_decimal(entry.forward) + ['_'] + signed_decimal(entry.turn)
   after_pot = signed_decimal(entry.right) + ['_'] + after_right
   prove entry.text().bytes == signed_decimal(entry.pot) + ['_'] + after_pot
+
+  // No number has an underscore in it, so each cut takes off one whole number.
   cut_join(signed_decimal(entry.pot), '_', after_pot)
   cut_join(signed_decimal(entry.right), '_', after_right)
   cut_join(signed_decimal(entry.forward), '_', signed_decimal(entry.turn))
@@ -157,24 +159,10 @@ proof fn entries_read_back(entries: [Entry]) {
   require entries.size > 0
   claim parse_entries(text_of(entries)) == some(entries)
 
-  texts = entries.map(entry => entry.text())
   prove every entry in entries {
     parse_entry(entry.text()) == entry and not entry.text().has('.')
   } by {
     entry_reads_back(entry)
-  }
-
-  splits_as_joined(texts)
-}
-
-proof fn splits_as_joined(texts: [Text]) {
-  require texts.size > 0 and every text in texts { not text.has('.') }
-  claim texts.join(".").parts('.') == texts.map(text => text.bytes)
-
-  if texts.size > 1 {
-    last = texts.size - 1
-    splits_as_joined(texts[..last])
-    parts_join(texts[..last].join("."), '.', texts[last])
   }
 }
 
