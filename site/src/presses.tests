@@ -2,7 +2,7 @@
 import test_tabs { BrowserTab, css, wait }
 
 import ./helpers {
-  open_commission, open_game, scoops_left, scores_shown, throw_at, wait_for_clear_air,
+  fire, open_commission, open_game, remark, scoops_left, scores_shown, throw_at, wait_for_clear_air,
 }
 
 with test_tabs
@@ -42,5 +42,93 @@ test "two quick clicks on a control that stays put count as two" {
   tab.click("Start over")
   wait(2s)
   tab.click("Put all back")
+  expect tab.address() == "/?kiln=1&commission=1"
+}
+
+type Pointer = mouse | finger
+
+// Presses a control twice, at a share of its width. A finger slips as it comes down again.
+fn press_twice(tab: BrowserTab, pointer: Pointer, control: Str, across: F64) {
+  wait(1s)
+  tab.hover(control)
+  box = tab.bounding_box(control)
+  (x, y) = (across * box.width, box.height / 2.0)
+  if pointer == :mouse {
+    tab.point_at(control, x, y)
+    tab.double_click(control)
+    return
+  }
+
+  for slip in [0.0, 12.0] {
+    top = tab.bounding_box(css("html")).y
+    tab.finger_down(css("html"), box.x + x, box.y + y - top)
+    tab.finger_move(css("html"), box.x + x + slip, box.y + y - top)
+    tab.finger_up()
+  }
+}
+
+// All that a press could change or focus in kiln 1's commission is as the link left it.
+fn expect_untouched(tab: BrowserTab, is_lit: Bool = false) {
+  expect tab.address() == set_link and not tab.is_checked("Show when the potter throws")
+  if is_lit {
+    expect scoops_left(tab) == "3 scoops left" and tab.is_focused("Throw salt")
+  } else {
+    expect remark(tab) == "The rust gourd is in its own place, turned 1 strip anticlockwise."
+    expect tab.is_focused("Light the kiln")
+  }
+}
+
+test "at any size, a double click or tap does nothing to what its first half brings up" {
+  set_time_limit(5m)
+  pointer = each(Pointer.all)
+  tab = open_game(set_link)
+  for (width, height) in [
+    (320, 568), (390, 664), (740, 360), (768, 1024), (1366, 768), (1920, 1080),
+  ] {
+    tab.resize(width, height)
+    for across in [0.1, 0.9] {
+      press_twice(tab, pointer, "Light the kiln", across)
+      expect_untouched(tab, is_lit: true)
+      press_twice(tab, pointer, "Start over", across)
+      expect_untouched(tab, is_lit: false)
+    }
+  }
+}
+
+test "nor does it choose or move a pot that comes up as the page goes back to its top" {
+  set_time_limit(120s)
+  tab = open_game(set_link)
+  tab.resize(400, 480)
+  bottle = tab.bounding_box("Lift the moss bottle")
+  tab.press("space")
+  tab.scroll_by(css("main"), 0.0, 1000.0)
+  wait(500ms)
+  button = tab.bounding_box("Start over")
+  expect bottle.y < button.y + button.height / 2.0 < bottle.y + bottle.height
+  across = (bottle.x + bottle.width / 2.0 - button.x) / button.width
+  press_twice(tab, each(Pointer.all), "Start over", across)
+  expect_untouched(tab)
+}
+
+test "nor does it reach the kiln from the results" {
+  set_time_limit(5m)
+  tab = open_game(set_link)
+  tab.resize(740, 360)
+  _ = fire(tab, [0])
+  press_twice(tab, each(Pointer.all), "Fire it again", 0.9)
+  expect_untouched(tab)
+}
+
+test "two quick taps count as two, on one control or on two that are side by side" {
+  set_time_limit(120s)
+  tab = open_commission()
+  tab.resize(390, 664)
+  press_twice(tab, :finger, "Turn clockwise", 0.2)
+  expect tab.address() == "/?kiln=1&commission=1&set=1_0_0_2"
+  wait(1s)
+  tab.finger_down("Turn clockwise", tab.bounding_box("Turn clockwise").width - 3.0, 15.0)
+  tab.finger_up()
+  tab.finger_down("Put all back", 3.0, 15.0)
+  tab.finger_up()
   expect tab.address() == "/?kiln=1&commission=1"
 }
