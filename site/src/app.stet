@@ -3,6 +3,7 @@ import widgets/shortcuts
 
 import ./hand
 import ./play
+import ./presses
 import ./records
 import ./rules/firing { Firing }
 import ./rules/game { Game }
@@ -91,7 +92,18 @@ fn command_for(event: KeyEvent) -> Command? {
 }
 
 view Page() {
-  <div class="game dark" on.keydown={press_key(event)}>
+  <div
+    class="game dark"
+    on.mount={presses.drop_stray_clicks()}
+    on.pointerdown={presses.note(event)}
+    on.mousedown={
+      // This is what would move the focus.
+      if presses.is_stray(event) { event.prevent_default() }
+      presses.note(event)
+    }
+    on.pointercancel={presses.forget()}
+    on.keydown={press_key(event)}
+  >
     <header>
       <div class="title">
         <h1>"Salt in the Kiln"</h1>

@@ -15,8 +15,9 @@ test "after a double click on Start over, space lights the kiln as it was set" {
   tab.click("Light the kiln")
   for (width, height) in [(1366, 650), (1536, 730), (1366, 768)] {
     tab.resize(width, height)
-    for is_by_the_end in [false, true] {
-      if is_by_the_end { tab.point_at("Start over", 130.0, 10.0) }
+    button = tab.bounding_box("Start over")
+    for (x, y) in [(button.width / 2.0, button.height / 2.0), (130.0, 10.0)] {
+      tab.point_at("Start over", x, y)
       tab.double_click("Start over")
       tab.press("space")
       expect tab.address() == set_link and scoops_left(tab) == "3 scoops left"
@@ -47,8 +48,8 @@ test "two quick clicks on a control that stays put count as two" {
 
 type Pointer = mouse | finger
 
-// Presses a control twice, at a share of its width. A finger slips as it comes down again.
-fn press_twice(tab: BrowserTab, pointer: Pointer, control: Str, across: F64) {
+// Presses a control twice, at a share of its width. A finger may slip before it's lifted again.
+fn press_twice(tab: BrowserTab, pointer: Pointer, control: Str, across: F64, slip: F64 = 0.0) {
   wait(1s)
   tab.hover(control)
   box = tab.bounding_box(control)
@@ -59,10 +60,13 @@ fn press_twice(tab: BrowserTab, pointer: Pointer, control: Str, across: F64) {
     return
   }
 
-  for slip in [0.0, 12.0] {
+  for slipped in [0.0, slip] {
     top = tab.bounding_box(css("html")).y
     tab.finger_down(css("html"), box.x + x, box.y + y - top)
-    tab.finger_move(css("html"), box.x + x + slip, box.y + y - top)
+    if slipped > 0.0 {
+      tab.finger_move(css("html"), box.x + x + slipped, box.y + y - top)
+    }
+
     tab.finger_up()
   }
 }
@@ -106,7 +110,7 @@ test "nor does it choose or move a pot that comes up as the page goes back to it
   button = tab.bounding_box("Start over")
   expect bottle.y < button.y + button.height / 2.0 < bottle.y + bottle.height
   across = (bottle.x + bottle.width / 2.0 - button.x) / button.width
-  press_twice(tab, each(Pointer.all), "Start over", across)
+  press_twice(tab, each(Pointer.all), "Start over", across, slip: 12.0)
   expect_untouched(tab)
 }
 

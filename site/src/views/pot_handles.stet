@@ -4,6 +4,7 @@ import extra/gestures
 import ../hand
 import ../paint/stage
 import ../play
+import ../presses
 import ../rules/geometry { Disc }
 import ../rules/vector { Vector }
 
@@ -30,6 +31,9 @@ pub view PotHandles() {
   var pointers = gestures.Pointers()
   var pointer_id: Int? = none
 
+  // A stray press takes no pot, and so drags none.
+  var has_taken_pot = false
+
   // Where the pointer has taken the pot, which may be outside the picture.
   var dragged_to: Vector? = none
 
@@ -40,12 +44,19 @@ pub view PotHandles() {
 
   fn grip(event: PointerEvent) {
     if not may_grip(event) { return }
-    release()
     @pointer_id = event.id
     @pointers.press(event)
   }
 
+  fn take_pot(index: Int, event: PointerEvent) {
+    if presses.is_stray(event) { return }
+    @has_taken_pot = true
+    hand.choose(index)
+    Window.focus("pot-{index}")
+  }
+
   fn drag(event: PointerEvent) {
+    if not @has_taken_pot { return }
     motion = @pointers.move(event) else return
 
     // Once a move has been canceled, the rest of its drag does nothing.
@@ -70,6 +81,7 @@ pub view PotHandles() {
   fn release() {
     @pointers = gestures.Pointers()
     @pointer_id = none
+    @has_taken_pot = false
     @dragged_to = none
   }
 
@@ -107,11 +119,12 @@ pub view PotHandles() {
         on.blur={if hand.chosen == i and hand.carried_to is not none { hand.let_go() }}
         on.keydown={press_key(i, event)}
         on.pointerdown={
-          if may_grip(event) {
-            hand.choose(i)
-            Window.focus("pot-{i}")
-          }
+          if not may_grip(event) { return }
+          release()
+          if event.touch or event.pen { take_pot(i, event) }
         }
+        // Until now, there's no telling whether a mouse's press is the end of a double click.
+        on.mousedown={if event.button == 0 { take_pot(i, event) }}
         // A pointer's click only chooses the pot. One that comes from a key has no count.
         on.click={
           if event.click_count == 0 {
