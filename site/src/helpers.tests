@@ -14,6 +14,14 @@ pub fn open_commission(number: Int = 1, browser: Str = "tab") -> BrowserTab {
   open_game("/?kiln={number}&commission=1", browser: browser)
 }
 
+pub fn open_on(screen: Str, address: Str) -> BrowserTab {
+  tab = open_blank_tab()
+  if screen == "touch" { tab.add_touch_screen() }
+  tab.set_frame_rate(4)
+  tab.visit(address)
+  tab
+}
+
 pub fn best_shown(tab: BrowserTab) -> Text { tab.texts(css("#kiln-name small"))[0] }
 
 // Counts from the start of a firing. The ticks have to be whole frames apart.

@@ -2,7 +2,8 @@
 import test_tabs { BrowserTab, css, wait }
 
 import ./helpers {
-  fire, open_commission, open_game, remark, scoops_left, scores_shown, throw_at, wait_for_clear_air,
+  fire, open_commission, open_game, open_on, remark, scoops_left, scores_shown, throw_at,
+  wait_for_clear_air, wait_for_kiln,
 }
 
 with test_tabs
@@ -135,4 +136,47 @@ test "two quick taps count as two, on one control or on two that are side by sid
   tab.finger_down("Put all back", 3.0, 15.0)
   tab.finger_up()
   expect tab.address() == "/?kiln=1&commission=1"
+}
+
+const kiln_7 = "/?kiln=7&commission=1&set=1_0_0_3"
+const turned_bottle = "The moss bottle is in its own place, turned 3 strips clockwise."
+
+// Puts a pointer down on the middle of a control.
+fn hold(tab: BrowserTab, pointer: Pointer, control: Str) {
+  box = tab.bounding_box(control)
+  if pointer == :finger {
+    tab.finger_down(control, box.width / 2.0, box.height / 2.0)
+  } else {
+    tab.point_at(control, box.width / 2.0, box.height / 2.0)
+    tab.pointer_down()
+  }
+}
+
+fn lift(tab: BrowserTab, pointer: Pointer) {
+  if pointer == :finger { tab.finger_up() } else { tab.pointer_up() }
+}
+
+// test/late_presses.mjs has the presses that are over before the page can hear of them.
+test "a press that's held while a commission is being set leaves its setting alone" {
+  set_time_limit(5m)
+  pointer = each(Pointer.finger, Pointer.mouse)
+  tab = open_on(if pointer == :finger { "touch" } else { "mouse" }, kiln_7)
+  if pointer == :finger { tab.resize(390, 664) }
+  for control in ["Put all back", "Set it as the potter does"] {
+    tab.click("Kiln after")
+    wait_for_kiln(tab)
+    tab.back()
+    expect tab.is_visible("Setting kiln 7…")
+    hold(tab, pointer, control)
+    wait_for_kiln(tab)
+    lift(tab, pointer)
+    expect remark(tab) == turned_bottle and tab.address() == kiln_7
+    tab.press("space")
+    expect scoops_left(tab) == "6 scoops left" and tab.address() == kiln_7
+  }
+
+  tab.press("r")
+  wait(1s)
+  tab.tap("Put all back")
+  expect tab.address() == "/?kiln=7&commission=1"
 }

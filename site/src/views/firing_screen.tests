@@ -1,6 +1,6 @@
-import test_tabs { BrowserTab, css, open_blank_tab, wait }
+import test_tabs { BrowserTab, css, wait }
 
-import ../helpers { open_game, remark, scoops_left, spot, wait_for_kiln }
+import ../helpers { open_game, open_on, remark, scoops_left, spot, wait_for_kiln }
 
 with test_tabs
 
@@ -69,14 +69,6 @@ test "so are a commission's controls, before it's lit and after" {
     tab.click("Light the kiln")
     expect_in_view_on_every_screen(tab, essentials + ["#no-rings"])
   }
-}
-
-fn open_on(screen: Str, address: Str) -> BrowserTab {
-  tab = open_blank_tab()
-  if screen == "touch" { tab.add_touch_screen() }
-  tab.set_frame_rate(4)
-  tab.visit(address)
-  tab
 }
 
 fn expect_in_view_on_every_screen(tab: BrowserTab, selectors: [Text]) {
