@@ -34,18 +34,49 @@ async function comeBack(tab) {
   return time;
 }
 
+// Returns a time at which the page was still blank.
+async function load(tab) {
+  await tab.visit(link);
+  await tab.untilShown();
+  return await tab.ask(() => (performance.timeOrigin + performance.getEntriesByType("navigation")[0].responseEnd) / 1000);
+}
+
+// Numbers every control outside the header, so that one that's added later is tried too.
+const listControls = tab => tab.ask(() =>
+  [...document.querySelectorAll("main :is(button, select, label, #kiln)")].map((control, i) => {
+    control.dataset.tried = i;
+    return `[data-tried="${i}"]`;
+  }));
+
+async function expectNothingFromPresses(tab, time, arrival) {
+  const controls = await listControls(tab);
+  assert(controls.length >= 15);
+  for (const control of controls) {
+    await tab.press(control, time);
+    assert.deepEqual({ arrival, control, ...await stateOf(tab) }, { arrival, control, ...untouched });
+  }
+
+  for (const key of ["q", "e", "h", " ", "Enter", "Tab"]) {
+    await tab.pressKey(key, time);
+    assert.deepEqual({ arrival, key, ...await stateOf(tab) }, { arrival, key, ...untouched });
+  }
+
+  await tab.pressKey(" ");
+  assert.equal(await tab.text("#scoops"), "6 scoops left");
+  assert.equal(await tab.ask(() => location.search), link);
+}
+
 for (const screen of [{ width: 390, height: 664, touch: true }, { width: 1280, height: 800 }]) {
   await inChromium(screen, async tab => {
-    await tab.visit(link);
-    await tab.untilShown();
+    await expectNothingFromPresses(tab, await load(tab), "a link");
     const meanwhile = await comeBack(tab);
-    for (const control of ["#put-back", "#as-potter"]) {
-      await tab.press(control, meanwhile);
-      assert.deepEqual({ control, ...await stateOf(tab) }, { control, ...untouched });
-    }
+    await expectNothingFromPresses(tab, meanwhile, "Back");
 
-    await tab.pressKey(" ");
-    assert.equal(await tab.text("#scoops"), "6 scoops left");
-    assert.equal(await tab.ask(() => location.search), link);
+    // The header's controls work all along, and the rest do for a press that's made now.
+    await tab.press("[aria-label='Turn sound off']", meanwhile);
+    await tab.until(() => !!document.querySelector("[aria-label='Turn sound on']"));
+    await tab.pressKey("r");
+    await tab.press("#put-back");
+    await tab.until(() => location.search == "?kiln=7&commission=1");
   });
 }

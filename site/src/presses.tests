@@ -74,7 +74,7 @@ fn press_twice(tab: BrowserTab, pointer: Pointer, control: Str, across: F64, sli
 
 // All that a press could change or focus in kiln 1's commission is as the link left it.
 fn expect_untouched(tab: BrowserTab, is_lit: Bool = false) {
-  expect tab.address() == set_link and not tab.is_checked("Show when the potter throws")
+  expect tab.address().cut('#').0 == set_link and not tab.is_checked("Show when the potter throws")
   if is_lit {
     expect scoops_left(tab) == "3 scoops left" and tab.is_focused("Throw salt")
   } else {
@@ -179,4 +179,66 @@ test "a press that's held while a commission is being set leaves its setting alo
   wait(1s)
   tab.tap("Put all back")
   expect tab.address() == "/?kiln=7&commission=1"
+}
+
+// Leads from the set link to another step of the history with the same setting, and so with the
+// very same controls.
+fn open_with_way_back() -> BrowserTab {
+  tab = open_game(set_link)
+  tab.visit("{set_link}#again")
+  wait(1s)
+  tab
+}
+
+test "no press that's under way as a commission arrives does anything to it, wherever it began" {
+  set_time_limit(5m)
+  pointer = each(Pointer.all)
+  tab = open_with_way_back()
+  for (control, is_before_the_wait) in [
+    ("Put all back", false),
+    ("Set it as the potter does", true),
+    ("Turn clockwise", false),
+    ("Light the kiln", false),
+    ("Show when the potter throws", false),
+    ("Lift the cobalt urn", false),
+    ("Lift the cobalt urn", true),
+  ] {
+    if is_before_the_wait { hold(tab, pointer, control) }
+    if tab.address() == set_link { tab.forward() } else { tab.back() }
+    expect tab.is_visible("Setting kiln 1…")
+    if not is_before_the_wait { hold(tab, pointer, control) }
+    wait_for_kiln(tab)
+    if control.starts_with("Lift") {
+      if pointer == :finger {
+        tab.finger_move(control, 0.0, 0.0)
+      } else {
+        tab.point_at(control, 0.0, 0.0)
+      }
+    }
+
+    lift(tab, pointer)
+    expect_untouched(tab)
+    wait(1s)
+  }
+}
+
+test "nor does a key that's held, wherever the focus was" {
+  set_time_limit(5m)
+  tab = open_with_way_back()
+  for (control, key) in [
+    ("Put all back", "space"),
+    ("Put all back", "enter"),
+    ("Pot to turn", "down"),
+    ("Lift the cobalt urn", "up"),
+    ("Lift the cobalt urn", "e"),
+    ("Light the kiln", "tab"),
+  ] {
+    tab.focus(control)
+    if tab.address() == set_link { tab.forward() } else { tab.back() }
+    tab.key_down(key)
+    wait_for_kiln(tab)
+    tab.key_repeat(key)
+    tab.key_up(key)
+    expect_untouched(tab)
+  }
 }
