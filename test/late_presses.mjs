@@ -66,6 +66,16 @@ async function expectNothingFromPresses(tab, time, arrival) {
   assert.equal(await tab.ask(() => location.search), link);
 }
 
+// The page never hears a finger come down if its script hasn't started.
+async function expectNothingFromHeldFinger(tab) {
+  const finger = { touchPoints: [await tab.middleOf("#put-back")], timestamp: Date.now() / 1000 };
+  await tab.visit(link);
+  await tab.send("Input.dispatchTouchEvent", { type: "touchStart", ...finger });
+  await tab.untilShown();
+  await tab.liftFinger();
+  assert.deepEqual(await stateOf(tab), untouched);
+}
+
 for (const screen of [{ width: 390, height: 664, touch: true }, { width: 1280, height: 800 }]) {
   await inChromium(screen, async tab => {
     await expectNothingFromPresses(tab, await load(tab), "a link");
@@ -78,5 +88,6 @@ for (const screen of [{ width: 390, height: 664, touch: true }, { width: 1280, h
     await tab.pressKey("r");
     await tab.press("#put-back");
     await tab.until(() => location.search == "?kiln=7&commission=1");
+    if (screen.touch) await expectNothingFromHeldFinger(tab);
   });
 }

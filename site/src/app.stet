@@ -78,9 +78,16 @@ fn press_key(event: KeyEvent) {
 }
 
 fn command_for(event: KeyEvent) -> Command? {
+  // A stray would work the button that led to this kiln, or take the focus from the one it opens
+  // on.
+  if presses.is_stray_key(event) {
+    if event.key is " " | "Enter" | "Tab" { event.prevent_default() }
+    return none
+  }
+
   // A key that's held down is still one press, though a browser would click a button at each
-  // repeat. While a kiln is being set, the focus is still on the button that led to it.
-  if event.repeat or play.is_setting {
+  // repeat.
+  if event.repeat {
     if event.key is " " | "Enter" { event.prevent_default() }
     return none
   }

@@ -26,7 +26,7 @@ live addressed_setting: Text? = if @addresses_commission { router.query("set") }
 var game = addressed_game()
 pub var shows_hints = false
 
-// How this kiln came into view. The time is on the clock that stamps events.
+// How this kiln is coming into view, or when it did. The time is on the clock that stamps events.
 type Arrival = with_the_page | being_set | being_painted | at(F64)
 
 var arrival = Arrival.with_the_page
@@ -49,7 +49,7 @@ pub live total = @game.total()
 pub live fill = @game.fill()
 pub live can_open = @game.can_open()
 pub live is_setting = @arrival is :being_set
-pub live can_set = not @is_lit and @arrival is :with_the_page | :at(_)
+pub live can_set = not @is_lit and @arrival is :at(_)
 
 pub live has_unusable_link =
   @can_set and @addressed_setting is some(text) and link.parse(text, @layout) is none
@@ -117,13 +117,7 @@ pub fn throw_salt(press: EventHandle, pressed_at: F64) {
 fn is_happening(press: EventHandle) -> Bool { browser.event_of(press) is not none }
 
 // Setting a kiln holds the page up, and presses that were meant for the last screen come afterward.
-fn was_in_view(time: F64) -> Bool {
-  match @arrival {
-    :with_the_page => true
-    :being_set | :being_painted => false
-    :at(shown) => time > shown
-  }
-}
+pub fn was_in_view(time: F64) -> Bool { @arrival is :at(shown) and time >= shown }
 
 // Noting the score in the tick that finishes a firing leaves no time in which to lose it.
 fn advance() {
@@ -217,7 +211,16 @@ task follow_address {
   claim Game.throw_salt never called and records.note never called
 
   is_shown = @addressed == @current.number and @addresses_commission == @is_commission
-  if @arrival is :with_the_page and is_shown and @returns_made == 0 { return }
+  if @arrival is :with_the_page and is_shown and @returns_made == 0 {
+    // The first kiln is set as the page loads, and is on the screen only from the first frame. A
+    // browser that's holding its frames back can still be given presses until then.
+    await next_draw()
+    @arrival = :at(window.performance.now())
+    _ = await Window.next_frame()
+    @arrival = :at(window.performance.now())
+    return
+  }
+
   @arrival = :being_set
   _ = await Window.next_frame()
   await sleep(time_to_announce)

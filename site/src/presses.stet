@@ -1,6 +1,9 @@
-// A press is a stray if it was meant for an earlier screen, and then it neither works a control nor
-// gives one the focus. Stet drops a double click's second `click`, but not the rest of that press.
+// A press is a stray if it was meant for an earlier screen: it began before this kiln was shown, or
+// its control has come under the pointer since. A stray neither works a control nor gives one the
+// focus. Stet drops a double click's second `click`, but not the rest of that press.
 import browser
+
+import ./play
 
 // Presses this close together belong to one double or triple press.
 const double_press_ms = 500.0
@@ -17,6 +20,15 @@ var earlier_start: Start? = none
 // A screen reader may click without pressing first.
 var awaits_click = false
 
+// When the key that may now be repeating went down.
+var key_down_at = 0.0
+
+// Call this at every `keydown`.
+pub fn is_stray_key(event: KeyEvent) -> Bool {
+  if not event.repeat { @key_down_at = event.time_stamp }
+  not play.was_in_view(@key_down_at)
+}
+
 // Call this at every `pointerdown` and `mousedown`.
 pub fn note(event: PointerEvent) {
   @earlier_start = replace(edit @start, start_for(event))
@@ -24,18 +36,22 @@ pub fn note(event: PointerEvent) {
 }
 
 // Call this when the browser takes a finger over, to scroll.
-pub fn forget() { @start = none }
+pub fn forget() {
+  @start = none
+  @awaits_click = false
+}
 
-// For a `pointerdown` or a `mousedown` that hasn't been noted yet.
+// For a `pointerdown` or a `mousedown` that hasn't been noted yet. A press has no start if it began
+// before the page's script did.
 pub fn is_stray(event: PointerEvent) -> Bool {
-  not (start_for(event)?.allows(browser_event(event)) else true)
+  not (start_for(event)?.allows(browser_event(event)) else false)
 }
 
 // No control hears a stray's click, so none has to ask. One that comes from a key has no count.
 pub fn drop_stray_clicks() {
   window.on_click(event => {
     if event.detail == 0 or not replace(edit @awaits_click, false) { return }
-    if @start?.allows(event) else true { return }
+    if @start?.allows(event) else false { return }
     event.prevent_default()
     event.stop_propagation()
   }, capture: true)
@@ -86,9 +102,15 @@ fn Start.is_tapped_again(self, event: PointerEvent) -> Bool {
   (event.touch or event.pen) and @is_just_before(event) and distance <= double_tap_pixels
 }
 
-// Whether the control was already where this event finds it. Its position may be in whole pixels.
+// The header is the same for every kiln, so it needn't wait for one.
 fn Start.allows(self, event: MouseEvent) -> Bool {
   target = control_at(event)
+  is_in_time = play.was_in_view(@time) or target.closest("header") is not none
+  is_in_time and @had_under_pointer(target, event)
+}
+
+// An event's position may be in whole pixels.
+fn Start.had_under_pointer(self, target: Element, event: MouseEvent) -> Bool {
   @target.is_same_node(target) or @boxes.any(((control, box)) => {
     control.is_same_node(target)
       and box.left - 1.0 <= event.client_x <= box.right + 1.0

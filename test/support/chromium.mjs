@@ -59,18 +59,23 @@ function tabOf(send, origin, touch) {
       await tab.ask(() => new Promise(resolve => requestAnimationFrame(() => setTimeout(resolve, 50))));
     },
 
+    middleOf: selector => tab.ask(selector => {
+      const box = document.querySelector(selector).getBoundingClientRect();
+      return { x: box.x + box.width / 2, y: box.y + box.height / 2 };
+    }, selector),
+
+    // A tap's click comes a little after the finger is lifted.
+    async liftFinger() {
+      await send("Input.dispatchTouchEvent", { type: "touchEnd", touchPoints: [] });
+      await sleep(200);
+    },
+
     // A `timestamp` says when the press was made, in seconds since 1970. Without one, it's now.
     async press(selector, timestamp) {
-      const at = await tab.ask(selector => {
-        const box = document.querySelector(selector).getBoundingClientRect();
-        return { x: box.x + box.width / 2, y: box.y + box.height / 2 };
-      }, selector);
+      const at = await tab.middleOf(selector);
       if (touch) {
         await send("Input.dispatchTouchEvent", { type: "touchStart", touchPoints: [at], timestamp });
-        await send("Input.dispatchTouchEvent", { type: "touchEnd", touchPoints: [] });
-
-        // A tap's click comes a little after the finger is lifted.
-        await sleep(200);
+        await tab.liftFinger();
       } else {
         const click = { ...at, button: "left", clickCount: 1 };
         await send("Input.dispatchMouseEvent", { type: "mousePressed", ...click, timestamp });

@@ -31,8 +31,8 @@ pub view PotHandles() {
   var pointers = gestures.Pointers()
   var pointer_id: Int? = none
 
-  // A stray press takes no pot, and so drags none.
-  var has_taken_pot = false
+  // When the pointer took its pot. A stray press takes none, and so drags none.
+  var taken_at: F64? = none
 
   // Where the pointer has taken the pot, which may be outside the picture.
   var dragged_to: Vector? = none
@@ -50,13 +50,13 @@ pub view PotHandles() {
 
   fn take_pot(index: Int, event: PointerEvent) {
     if presses.is_stray(event) { return }
-    @has_taken_pot = true
+    @taken_at = event.time_stamp
     hand.choose(index)
     Window.focus("pot-{index}")
   }
 
   fn drag(event: PointerEvent) {
-    if not @has_taken_pot { return }
+    if not play.was_in_view(@taken_at else return) { return }
     motion = @pointers.move(event) else return
 
     // Once a move has been canceled, the rest of its drag does nothing.
@@ -81,7 +81,7 @@ pub view PotHandles() {
   fn release() {
     @pointers = gestures.Pointers()
     @pointer_id = none
-    @has_taken_pot = false
+    @taken_at = none
     @dragged_to = none
   }
 
