@@ -1,8 +1,8 @@
 import test_tabs { BrowserTab, css, wait }
 
 import ../helpers {
-  at_home, best_shown, fire, move, open_commission, remark, scores_shown, scoops_left, setting,
-  spot, tab_to, throw_at, wait_for_clear_air, wait_for_kiln,
+  at_home, best_shown, fire, move, open_commission, open_on, remark, scores_shown, scoops_left,
+  setting, spot, tab_to, throw_at, wait_for_clear_air, wait_for_kiln,
 }
 
 with test_tabs
@@ -183,4 +183,49 @@ test "a second finger takes no pot from the first, and an interrupted touch move
     expect setting(tab)
       == [at_home, at_home, if is_interrupted { at_home } else { "1,000 right." }, at_home]
   }
+}
+
+fn scroll_top(tab: BrowserTab) -> F64 { 0.0 - tab.bounding_box(css("html")).y }
+
+fn scroll_by(tab: BrowserTab, distance: F64) {
+  tab.scroll_by(css("main"), 0.0, distance)
+  wait(500ms)
+}
+
+// Touches a point of the window, slides sideways and lifts the finger.
+fn slide(tab: BrowserTab, x: F64, y: F64, right: F64 = 0.0) {
+  top = scroll_top(tab)
+  tab.finger_down(css("html"), x, top + y)
+  tab.finger_move(css("html"), x + right, scroll_top(tab) + y)
+  tab.finger_up()
+}
+
+test "a tap that slips on a pot that's partly out of view chooses it, and a drag moves it as usual" {
+  set_time_limit(120s)
+  tab = open_on("touch", "/?kiln=7&commission=1")
+  tab.resize(390, 664)
+  scroll_by(tab, 1000.0)
+  top = scroll_top(tab)
+  slide(tab, 138.0, 24.0, right: 1.0)
+  expect remark(tab) == "The cobalt jar is in its own place." and scroll_top(tab) == top
+  expect tab.address() == "/?kiln=7&commission=1"
+  wait(1s)
+  slide(tab, 138.0, 24.0, right: -20.0)
+  expect remark(tab) == "The cobalt jar is 614 left." and scroll_top(tab) == top
+  expect tab.address() == "/?kiln=7&commission=1&set=7_-614_0_0"
+}
+
+test "so does a click that slips, and Tab still brings a pot into view" {
+  set_time_limit(120s)
+  tab = open_commission(7)
+  tab.resize(1366, 500)
+  scroll_by(tab, 1000.0)
+  top = scroll_top(tab)
+  tab.point_at(css("html"), 575.0, top + 11.0)
+  tab.pointer_down()
+  tab.point_at(css("html"), 576.0, scroll_top(tab) + 11.0)
+  tab.pointer_up()
+  expect remark(tab) == "The moss bottle is in its own place." and scroll_top(tab) == top
+  for key in ["tab", "shift+tab"] { tab.press(key) }
+  expect tab.is_focused(css("#pot-0")) and tab.bounding_box(css("#pot-0")).y > -1.0
 }
