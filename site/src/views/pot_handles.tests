@@ -229,3 +229,36 @@ test "so does a click that slips, and Tab still brings a pot into view" {
   for key in ["tab", "shift+tab"] { tab.press(key) }
   expect tab.is_focused(css("#pot-0")) and tab.bounding_box(css("#pot-0")).y > -1.0
 }
+
+// In this window the kiln is 256 pixels wide, so 10 pixels are 439 across its floor, or 549 along
+// it.
+test "however the page is scrolled, a pot moves as far as it's dragged, and the page stays put" {
+  set_time_limit(5m)
+  way = each("mouse", "finger", "mouse and wheel")
+  tab = open_commission()
+  tab.resize(740, 180)
+  urn = tab.bounding_box("Lift the cobalt urn")
+  (x, y) = (urn.x + urn.width / 2.0, urn.y + urn.height / 2.0)
+
+  // The urn is cut off by the window's foot, then whole, and then cut off by its top.
+  for in_window in [176.0, 100.0, 12.0] {
+    scroll_by(tab, y - in_window - scroll_top(tab))
+    top = scroll_top(tab)
+    if way == "finger" {
+      tab.finger_down(css("html"), x, y)
+      tab.finger_move(css("html"), x + 10.0, y - 10.0 + scroll_top(tab) - top)
+      tab.finger_up()
+    } else {
+      tab.point_at(css("html"), x, y)
+      tab.pointer_down()
+      if way == "mouse and wheel" { scroll_by(tab, 30.0) }
+      tab.point_at(css("html"), x + 10.0, y - 10.0 + scroll_top(tab) - top)
+      tab.pointer_up()
+    }
+
+    expect remark(tab) == "The cobalt urn is 549 back and 439 right."
+    expect scroll_top(tab) == top + if way == "mouse and wheel" { 30.0 } else { 0.0 }
+    expect tab.is_focused("Light the kiln")
+    tab.click("Put all back")
+  }
+}
