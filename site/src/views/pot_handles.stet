@@ -1,4 +1,5 @@
 // A button lies over each pot of an unlit kiln, to lift it by.
+import browser
 import extra/gestures
 
 import ../hand
@@ -26,6 +27,14 @@ fn press_key(index: Int, event: KeyEvent) {
   hand.nudge(right, front)
 }
 
+// `Window.focus` would scroll the control into view.
+fn focus_in_place(id: Str) { document.get_element_by_id(id)?.focus(prevent_scroll: true) }
+
+// Measured from the kiln's corner, a pointer would seem to move whenever the page scrolled.
+fn in_window(event: PointerEvent) -> PointerEvent {
+  PointerEvent { ..event, x: event.client_x, y: event.client_y }
+}
+
 pub view PotHandles() {
   // This follows only the first pointer that's down, so a second finger can't snatch the pot.
   var pointers = gestures.Pointers()
@@ -45,19 +54,19 @@ pub view PotHandles() {
   fn grip(event: PointerEvent) {
     if not may_grip(event) { return }
     @pointer_id = event.id
-    @pointers.press(event)
+    @pointers.press(in_window(event))
   }
 
   fn take_pot(index: Int, event: PointerEvent) {
     if presses.is_stray(event) { return }
     @taken_at = event.time_stamp
     hand.choose(index)
-    Window.focus("pot-{index}")
+    focus_in_place("pot-{index}")
   }
 
   fn drag(event: PointerEvent) {
     if not play.was_in_view(@taken_at else return) { return }
-    motion = @pointers.move(event) else return
+    motion = @pointers.move(in_window(event)) else return
 
     // Once a move has been canceled, the rest of its drag does nothing.
     if @dragged_to is not none and hand.carried_to is none { return }
@@ -72,7 +81,9 @@ pub view PotHandles() {
     if @pointer_id != event.id { return }
     if @dragged_to is not none {
       hand.put_down()
-      play.ready_to_throw()
+
+      // Space would otherwise lift the pot again.
+      focus_in_place("light")
     }
 
     release()

@@ -258,7 +258,9 @@ test "however the page is scrolled, a pot moves as far as it's dragged, and the 
 
     expect remark(tab) == "The cobalt urn is 549 back and 439 right."
     expect scroll_top(tab) == top + if way == "mouse and wheel" { 30.0 } else { 0.0 }
-    expect tab.is_focused("Light the kiln")
+
+    // To the browser, a finger that goes no further than this has also tapped the pot.
+    expect tab.is_focused(if way == "finger" { "Lift the cobalt urn" } else { "Light the kiln" })
     tab.click("Put all back")
   }
 }
