@@ -78,3 +78,27 @@ test "turning a pot turns its order, and the setting stays for the next try and 
   expect tab.is_focused("Turn anticlockwise")
   expect remark(tab) == "The amber jar is in its own place, turned 3 strips anticlockwise."
 }
+
+test "Q, E, H and R work on a pot that was picked from the list" {
+  set_time_limit(120s)
+  tab = open_commission()
+  tab.type("Pot to turn", "amber jar")
+  for key in ["e", "e", "e", "e", "e", "q"] { tab.press_in("Pot to turn", key) }
+  turned = "The amber jar is in its own place, turned 4 strips clockwise."
+  expect remark(tab) == turned
+  tab.press("h")
+  expect tab.is_checked("Show when the potter throws")
+  tab.press_in("Pot to turn", "r")
+  expect remark(tab) == turned and tab.address() == "/?kiln=1&commission=1&set=2_0_0_4"
+  expect fire(tab, [150, 420]) == "Filled with 2 scoops" and scores_shown(tab) == "100 70 85 98"
+}
+
+test "the arrow keys step through the list, which keeps the focus" {
+  set_time_limit(120s)
+  tab = open_commission()
+  tab.focus("Pot to turn")
+  for _ in 0..2 { tab.press("down") }
+  expect remark(tab) == "The cobalt urn is in its own place." and tab.is_focused("Pot to turn")
+  tab.press("e")
+  expect tab.address() == "/?kiln=1&commission=1&set=3_0_0_1" and tab.is_focused("Pot to turn")
+}
