@@ -102,3 +102,35 @@ test "the arrow keys step through the list, which keeps the focus" {
   tab.press("e")
   expect tab.address() == "/?kiln=1&commission=1&set=3_0_0_1" and tab.is_focused("Pot to turn")
 }
+
+test "each letter does the same wherever the focus is, even if it's held or shifted" {
+  set_time_limit(5m)
+  tab = open_commission()
+  for control in [
+    "Light the kiln",
+    "Lift the amber jar",
+    "Pot to turn",
+    "Turn clockwise",
+    "Show when the potter throws",
+    "Commission",
+  ] {
+    tab.type("Pot to turn", "amber jar")
+    for (key, set, shows_hints) in [
+      ("e", "&set=2_0_0_1", false),
+      ("h", "&set=2_0_0_1", true),
+      ("r", "&set=2_0_0_1", true),
+      ("q", "", true),
+      ("h", "", false),
+    ] {
+      tab.focus(control)
+      tab.key_down(key)
+      tab.focus(control)
+      tab.key_repeat(key)
+      tab.key_up(key)
+      tab.press("shift+{key}")
+      expect (control, key, tab.address()) == (control, key, "/?kiln=1&commission=1{set}")
+      expect tab.is_checked("Show when the potter throws") == shows_hints
+      expect remark(tab).starts_with("The amber jar") and tab.value("Pot to turn") == "1"
+    }
+  }
+}
