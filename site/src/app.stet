@@ -78,8 +78,13 @@ fn press_key(event: KeyEvent) {
 }
 
 fn command_for(event: KeyEvent) -> Command? {
-  // A stray would work the button that led to this kiln, or take the focus from the one it opens
-  // on.
+  available = if play.is_lit { commands } else { unlit_commands + commands }
+
+  // The list of pots would take a shortcut's letter for the start of a name, held or shifted too.
+  is_shortcut = not event.alt and available.any(command => command.keys == event.key.lower_ascii())
+  if event.in_text_field and is_shortcut { event.prevent_default() }
+
+  // A stray would work the button that led to this kiln, or move the focus off the next one.
   if presses.is_stray_key(event) {
     if event.key is " " | "Enter" | "Tab" { event.prevent_default() }
     return none
@@ -95,7 +100,9 @@ fn command_for(event: KeyEvent) -> Command? {
   // Space belongs to the control that has the focus, except for the button that throws or lights,
   // which would wait until the key came up.
   if event.key == " " and not event.target_is_self and not play.is_ready_to_throw() { return none }
-  @listener.press(event, if play.is_lit { commands } else { unlit_commands + commands })
+
+  // That list is the page's only field, and nobody types in it. While it's open, it keeps its keys.
+  @listener.press(KeyEvent { ..event, in_text_field: false }, available)
 }
 
 view Page() {
