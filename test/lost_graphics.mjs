@@ -1,0 +1,71 @@
+#!/usr/bin/env node
+// Restarts the browser's graphics, as a driver's reset would, which wipes every canvas.
+import assert from "node:assert/strict";
+
+import { inChromium } from "./support/chromium.mjs";
+
+// These put the canvases on a GPU, which is drawn in software.
+const flags = [
+  "--use-angle=swiftshader",
+  "--enable-unsafe-swiftshader",
+  "--ignore-gpu-blocklist",
+  "--enable-gpu-rasterization",
+];
+
+// Runs in the page. Frames go on, but their time stands still, so that each one looks the same.
+function holdTime() {
+  const request = requestAnimationFrame;
+  window.frameTime = 0;
+  window.requestAnimationFrame = draw => request(() => draw(frameTime));
+  window.afterFrames = async count => {
+    for (let i = 0; i < count; i++) await new Promise(request);
+  };
+}
+
+// Each canvas's colors, averaged over a grid of 40 by 40.
+const picturesIn = tab => tab.ask(async () => {
+  await afterFrames(2);
+  return [...document.querySelectorAll("canvas")].map(canvas => {
+    const { width, height } = canvas;
+    const pen = new OffscreenCanvas(width, height).getContext("2d", { willReadFrequently: true });
+    pen.fillRect(0, 0, width, height);
+    pen.drawImage(canvas, 0, 0);
+    const pixels = pen.getImageData(0, 0, width, height).data;
+    const cells = Array(40 * 40 * 4).fill(0);
+    for (let i = 0; i < pixels.length; i++) {
+      const [column, row] = [(i >> 2) % width * 40 / width, (i >> 2) / width * 40 / height].map(Math.floor);
+      cells[(row * 40 + column) * 4 + i % 4] += pixels[i] * 40 * 40 / (width * height);
+    }
+
+    return cells;
+  });
+});
+
+async function expectSameAfterRestart(tab, browser, moment) {
+  const before = await picturesIn(tab);
+  await tab.ask(() => {
+    window.restored = new Promise(resolve => addEventListener("contextrestored", resolve, true));
+  });
+  await browser("Browser.crashGpuProcess");
+
+  // It gets a second, or ten frames on a machine that's too busy to draw that many in one.
+  await tab.ask(async () => {
+    await restored;
+    await Promise.all([new Promise(resolve => setTimeout(resolve, 1000)), afterFrames(10)]);
+  });
+  const after = await picturesIn(tab);
+  for (const [i, cells] of before.entries()) {
+    const change = Math.max(...cells.map((color, at) => Math.abs(color - after[i][at])));
+
+    // After a few restarts, Chromium draws without the GPU, which shades edges a little differently.
+    assert(change < 10, `${moment}, a color of canvas ${i + 1} is off by ${Math.round(change)} of 255`);
+  }
+}
+
+await inChromium({ width: 800, height: 600, flags }, async (tab, browser) => {
+  await tab.send("Page.enable");
+  await tab.send("Page.addScriptToEvaluateOnNewDocument", { source: `(${holdTime})()` });
+  await tab.visit("?kiln=1&commission=1&set=1_0_0_29.2_0_-400_0.3_500_0_2");
+  await tab.untilShown();
+  await expectSameAfterRestart(tab, browser, "Unlit");
+});
