@@ -22,6 +22,14 @@ function holdTime() {
   };
 }
 
+// A frame can take a quarter of a second, which is 15 ticks.
+const runTicks = (tab, ticks) => tab.ask(async ticks => {
+  for (let run = 0; run < ticks; run += 15) {
+    frameTime += 250;
+    await afterFrames(1);
+  }
+}, ticks);
+
 // Each canvas's colors, averaged over a grid of 40 by 40.
 const picturesIn = tab => tab.ask(async () => {
   await afterFrames(2);
@@ -68,4 +76,20 @@ await inChromium({ width: 800, height: 600, flags }, async (tab, browser) => {
   await tab.visit("?kiln=1&commission=1&set=1_0_0_29.2_0_-400_0.3_500_0_2");
   await tab.untilShown();
   await expectSameAfterRestart(tab, browser, "Unlit");
+
+  await tab.pressKey(" ");
+  await runTicks(tab, 150);
+  await tab.pressKey(" ");
+  await runTicks(tab, 105);
+  await expectSameAfterRestart(tab, browser, "With a cloud and some glaze");
+
+  await runTicks(tab, 420 - 255);
+  await tab.pressKey(" ");
+  await runTicks(tab, 405);
+  await tab.press(".choices button:last-child");
+  await tab.until(() => document.querySelectorAll(".pots canvas").length == 4);
+  await expectSameAfterRestart(tab, browser, "On the results");
+
+  const scores = await tab.ask(() => [...document.querySelectorAll(".grade strong")].map(it => it.textContent));
+  assert.deepEqual(scores, ["95", "70", "95", "98"]);
 });
