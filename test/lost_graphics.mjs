@@ -49,47 +49,57 @@ const picturesIn = tab => tab.ask(async () => {
   });
 });
 
-async function expectSameAfterRestart(tab, browser, moment) {
-  const before = await picturesIn(tab);
+async function restartGraphics(tab, browser) {
   await tab.ask(() => {
     window.restored = new Promise(resolve => addEventListener("contextrestored", resolve, true));
   });
   await browser("Browser.crashGpuProcess");
 
-  // It gets a second, or ten frames on a machine that's too busy to draw that many in one.
+  // The page gets a second, or ten frames on a machine that's too busy to draw that many in one.
   await tab.ask(async () => {
     await restored;
     await Promise.all([new Promise(resolve => setTimeout(resolve, 1000)), afterFrames(10)]);
   });
-  const after = await picturesIn(tab);
-  for (const [i, cells] of before.entries()) {
-    const change = Math.max(...cells.map((color, at) => Math.abs(color - after[i][at])));
-
-    // After a few restarts, Chromium draws without the GPU, which shades edges a little differently.
-    assert(change < 10, `${moment}, a color of canvas ${i + 1} is off by ${Math.round(change)} of 255`);
-  }
 }
 
-await inChromium({ width: 800, height: 600, flags }, async (tab, browser) => {
-  await tab.send("Page.enable");
-  await tab.send("Page.addScriptToEvaluateOnNewDocument", { source: `(${holdTime})()` });
+// Fires a commission, and stops for `look` on each screen.
+async function fire(tab, look) {
   await tab.visit("?kiln=1&commission=1&set=1_0_0_29.2_0_-400_0.3_500_0_2");
   await tab.untilShown();
-  await expectSameAfterRestart(tab, browser, "Unlit");
+  await look("Unlit");
 
   await tab.pressKey(" ");
   await runTicks(tab, 150);
   await tab.pressKey(" ");
   await runTicks(tab, 105);
-  await expectSameAfterRestart(tab, browser, "With a cloud and some glaze");
+  await look("With a cloud and some glaze");
 
   await runTicks(tab, 420 - 255);
   await tab.pressKey(" ");
   await runTicks(tab, 405);
   await tab.press(".choices button:last-child");
   await tab.until(() => document.querySelectorAll(".pots canvas").length == 4);
-  await expectSameAfterRestart(tab, browser, "On the results");
+  await look("On the results");
 
   const scores = await tab.ask(() => [...document.querySelectorAll(".grade strong")].map(it => it.textContent));
   assert.deepEqual(scores, ["95", "70", "95", "98"]);
+}
+
+await inChromium({ width: 800, height: 600, flags }, async (tab, browser) => {
+  await tab.send("Page.enable");
+  await tab.send("Page.addScriptToEvaluateOnNewDocument", { source: `(${holdTime})()` });
+
+  // What one restart loses would be missing before the next too, so this firing has none.
+  const undisturbed = {};
+  await fire(tab, async moment => undisturbed[moment] = await picturesIn(tab));
+  await fire(tab, async moment => {
+    await restartGraphics(tab, browser);
+    const pictures = await picturesIn(tab);
+    for (const [i, cells] of undisturbed[moment].entries()) {
+      const change = Math.max(...cells.map((color, at) => Math.abs(color - pictures[i][at])));
+
+      // After a few restarts, Chromium draws without the GPU, which shades edges a little differently.
+      assert(change < 10, `${moment}, a color of canvas ${i + 1} is off by ${Math.round(change)} of 255`);
+    }
+  });
 });

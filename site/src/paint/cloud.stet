@@ -12,7 +12,13 @@ const wisps_drawn = vapor.wisps_per_scoop / 2
 
 pub fn make_puff() -> OffscreenCanvas {
   puff = OffscreenCanvas(puff_size, puff_size)
-  pen = puff.get_context("2d") else panic("a new canvas has a 2D context")
+  paint_puff(puff)
+  puff.on_contextrestored(_ => paint_puff(puff))
+  puff
+}
+
+fn paint_puff(puff: OffscreenCanvas) {
+  pen = puff.get_context("2d") else panic("the puff has a 2D context")
   middle = puff_size / 2
   fade = pen.create_radial_gradient(middle, middle, 0, middle, middle, middle)
   fade.add_color_stop(0, "rgb(240 248 255)")
@@ -20,7 +26,6 @@ pub fn make_puff() -> OffscreenCanvas {
   fade.add_color_stop(1, "rgb(215 230 255 / 0)")
   pen.fill_style = fade
   pen.fill_rect(0, 0, puff_size, puff_size)
-  puff
 }
 
 pub fn paint(pen: Pen, puff: OffscreenCanvas, wisps: [Wisp]) {

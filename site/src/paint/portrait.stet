@@ -22,6 +22,9 @@ pub fn Portrait.new(pot: Pot, radius: F64, tilt: F64) -> Portrait {
   shape = lathe.shape_of(pot.form, radius, tilt)
   sheet = OffscreenCanvas(shape.width, shape.height)
   image = ImageData(shape.width, shape.height)
+
+  // When the browser's graphics restart, the sheet is wiped and the image isn't.
+  sheet.on_contextrestored(_ => sheet.get_context("2d")?.put_image_data(image, 0, 0))
   Portrait { shape, surface: Surface(pot.slip, pot.disc.radius), radius, sheet, image }
 }
 

@@ -10,6 +10,13 @@ import ./pot_handles { PotHandles }
 // More pixels than this would cost a large screen its frame rate.
 const widest_canvas = 1600
 
+// A canvas is wiped when the browser's graphics restart.
+fn show_chamber(canvas: HTMLCanvasElement) {
+  pen = canvas.get_context("2d") else return
+  chamber.paint(pen)
+  canvas.on_contextrestored(_ => chamber.paint(pen))
+}
+
 fn animate(canvas: HTMLCanvasElement) {
   pen = canvas.get_context("2d") else return
   var scene = Scene(play.current)
@@ -41,12 +48,7 @@ fn press_kiln(event: PointerEvent) {
 pub view KilnPicture() {
   // The keyboard has a button of its own for this click.
   <div class="kiln" class.lit={play.is_lit} role="presentation" on.click={press_kiln(event)}>
-    <canvas
-      width="2000"
-      height="1800"
-      aria-hidden="true"
-      on.mount={if element.get_context("2d") is some(pen) { chamber.paint(pen) }}
-    ></canvas>
+    <canvas width="2000" height="1800" aria-hidden="true" on.mount={show_chamber(element)}></canvas>
     <canvas
       id="kiln"
       role="img"
