@@ -66,6 +66,12 @@ fn press_key(event: KeyEvent) {
   claim before Game.throw_salt(_) { command_for returned some(:throw_salt) }
   claim if Game.light called { Game.throw_salt never called }
 
+  // A stray would work the button that led to this kiln, or move the focus off the next one.
+  if presses.is_stray_key(event) {
+    if event.key is " " | "Enter" | "Tab" { event.prevent_default() }
+    return
+  }
+
   command = command_for(event) else return
   match command {
     :throw_salt => play.throw_salt(event.handle, event.time_stamp)
@@ -78,17 +84,9 @@ fn press_key(event: KeyEvent) {
 }
 
 fn command_for(event: KeyEvent) -> Command? {
-  available = if play.is_lit { commands } else { unlit_commands + commands }
-
   // The list of pots would take a shortcut's letter for the start of a name, held or shifted too.
-  is_shortcut = not event.alt and available.any(command => command.keys == event.key.lower_ascii())
+  is_shortcut = not event.alt and event.key.lower_ascii() is "q" | "e" | "h" | "r"
   if event.in_text_field and is_shortcut { event.prevent_default() }
-
-  // A stray would work the button that led to this kiln, or move the focus off the next one.
-  if presses.is_stray_key(event) {
-    if event.key is " " | "Enter" | "Tab" { event.prevent_default() }
-    return none
-  }
 
   // A key that's held down is still one press, though a browser would click a button at each
   // repeat.
@@ -102,7 +100,8 @@ fn command_for(event: KeyEvent) -> Command? {
   if event.key == " " and not event.target_is_self and not play.is_ready_to_throw() { return none }
 
   // That list is the page's only field, and nobody types in it. While it's open, it keeps its keys.
-  @listener.press(KeyEvent { ..event, in_text_field: false }, available)
+  key = KeyEvent { ..event, in_text_field: false }
+  @listener.press(key, if play.is_lit { commands } else { unlit_commands + commands })
 }
 
 view Page() {
