@@ -229,3 +229,39 @@ test "Back and Forward between two settings of one commission give each of them,
     expect remark(tab) == "The rust gourd is in its own place, turned {turned} clockwise."
   }
 }
+
+test "even a refused move drops a link that couldn't be used, and the word about it" {
+  set_time_limit(120s)
+  tab = open_link("2_0_0_4.x")
+  expect tab.is_visible(unusable)
+  expect move(tab, "amber jar", "left", 1600)
+    == "The amber jar stays where it was: too near the wall."
+  expect not tab.is_visible(unusable) and tab.address() == commission
+}
+
+test "a pot that a link leaves by its own place counts as moved, until it's put down there" {
+  set_time_limit(120s)
+  tab = open_link("1_0_-1_0.2_0_-1_0")
+  expect setting(tab) == ["1 back.", "1 back.", at_home, at_home]
+  expect move(tab, "cobalt urn", "right", 500)
+    == "The cobalt urn stays where it was: two pots are already moved."
+  tab.press_in("Lift the rust gourd", "enter")
+  expect remark(tab) == "Lifted, in its own place. It would fit."
+  tab.press("enter")
+  expect tab.address() == "{commission}&set=2_0_-1_0"
+  expect move(tab, "cobalt urn", "right", 500) == "The cobalt urn is 500 right."
+  expect tab.address() == "{commission}&set=2_0_-1_0.3_500_0_0"
+}
+
+test "an address with any other value for commission gives the plain kiln" {
+  set_time_limit(120s)
+  tab = open_game("/?kiln=1&commission=2&set=2_0_0_4")
+  expect tab.is_visible("Throw salt") and not tab.is_checked("Commission")
+  throw_at(tab, [150, 810])
+  wait_for_clear_air(tab)
+  tab.click("Open the kiln")
+  expect scores_shown(tab) == "0 95 60 98" and best_shown(tab) == "Best 63"
+  expect tab.texts(css("h2")) == ["An uneven firing: 63 out of 100"]
+  tab.click("Commission")
+  expect tab.address() == commission
+}

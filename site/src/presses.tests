@@ -2,8 +2,8 @@
 import test_tabs { BrowserTab, css, wait }
 
 import ./helpers {
-  fire, open_commission, open_game, open_on, remark, scoops_left, scores_shown, throw_at,
-  wait_for_clear_air, wait_for_kiln,
+  best_shown, fire, open_commission, open_game, open_on, remark, scoops_left, scores_shown,
+  throw_at, wait_for_clear_air, wait_for_kiln,
 }
 
 with test_tabs
@@ -241,4 +241,52 @@ test "nor does a key that's held, wherever the focus was" {
     tab.key_up(key)
     expect_untouched(tab)
   }
+}
+
+test "during the wait for a kiln, Start over does nothing, and the header's buttons work" {
+  set_time_limit(120s)
+  tab = open_commission()
+  tab.click("Light the kiln")
+  tab.click("Throw salt")
+  tab.click("Kiln after")
+  tab.click("Start over")
+  expect scoops_left(tab) == "2 scoops left"
+  tab.click("Turn sound off")
+  expect tab.is_visible("Setting kiln 2…")
+  wait_for_kiln(tab)
+  expect best_shown(tab) == "Not filled yet, par 2" and tab.has_text(css("#kiln-name"), "Kiln 2")
+  expect tab.is_visible("Turn sound on") and tab.is_focused("Light the kiln")
+}
+
+// A screen reader can click a control with no pointer and no key.
+test "during the wait for a kiln, a bare click sets no pot, and neither lights nor throws" {
+  set_time_limit(120s)
+  tab = open_with_way_back()
+  tab.back()
+  for control in [
+    "Put all back",
+    "Set it as the potter does",
+    "Turn clockwise",
+    "Lift the rust gourd",
+    "Light the kiln",
+  ] {
+    tab.fire_event(control, "click")
+    expect_untouched(tab)
+  }
+
+  wait_for_kiln(tab)
+  tab.fire_event("Light the kiln", "click")
+  tab.fire_event("Throw salt", "click")
+  expect scoops_left(tab) == "2 scoops left"
+  tab.forward()
+  for control in [css("#throw"), css(".kiln")] { tab.fire_event(control, "click") }
+  expect scoops_left(tab) == "2 scoops left"
+}
+
+test "during the wait for the next kiln, Next kiln is disabled" {
+  set_time_limit(120s)
+  tab = open_commission()
+  _ = fire(tab, [0])
+  tab.click("Next kiln")
+  expect tab.is_disabled("Next kiln")
 }

@@ -333,3 +333,25 @@ test "the player is told of a record that can't be saved, and it's saved with th
   expect tab.count(role(:alert)) == 0
   expect tab.stored_keys(:unsent).sorted() == ["fill/1-2-2", "score/1021"]
 }
+
+test "a refused score and a refused fill are both saved at the next firing, though it earns nothing" {
+  set_time_limit(5m)
+  warning = "Your score couldn’t be saved on this device."
+  tab = open_game()
+  tab.set_storage_full(true)
+  throw_at(tab, [150, 420, 810])
+  wait(8s)
+  tab.click("Commission")
+  wait_for_kiln(tab)
+  expect fire(tab, [30, 420]) == "Filled with 2 scoops"
+  expect tab.is_visible(warning) and all_saved(tab).is_empty()
+
+  tab.set_storage_full(false)
+  tab.click("Fire it again")
+  expect fire(tab, [150, 420]) == "Not filled" and not tab.is_visible(warning)
+  expect all_saved(tab).map(saved => copy saved.1).sorted() == ["fill/1-2-2", "score/1096"]
+  tab.reload()
+  expect best_shown(tab) == "Best 2 scoops, par 2"
+  tab.visit("/?kiln=1")
+  expect best_shown(tab) == "Best 96"
+}

@@ -264,3 +264,15 @@ test "however the page is scrolled, a pot moves as far as it's dragged, and the 
     tab.click("Put all back")
   }
 }
+
+test "a key that's pressed with Ctrl or Alt does nothing to a pot or to the hints" {
+  set_time_limit(120s)
+  tab = open_commission()
+  tab.focus("Lift the amber jar")
+  for key in ["ctrl+up", "alt+up", "ctrl+e", "alt+e", "alt+h"] {
+    tab.press(key)
+    expect (key, remark(tab)) == (key, "The amber jar is in its own place.")
+    expect tab.address() == "/?kiln=1&commission=1"
+    expect not tab.is_checked("Show when the potter throws")
+  }
+}

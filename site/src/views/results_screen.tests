@@ -1,6 +1,9 @@
 import test_tabs { BrowserTab, css, wait }
 
-import ../helpers { open_game, scoops_left, tab_to, throw_after, wait_for_kiln }
+import ../helpers {
+  open_game, scoops_left, scores_shown, tab_to, throw_after, throw_at, wait_for_clear_air,
+  wait_for_kiln,
+}
 import ../rules/forecast { Forecast }
 import ../rules/kiln { Kiln }
 
@@ -258,4 +261,15 @@ test "however the results are left on a phone, the kiln and its button are both 
       expect box.y >= 0.0 and box.y + box.height <= F64(height)
     }
   }
+}
+
+test "the last kiln's results offer another firing, and no next kiln" {
+  set_time_limit(120s)
+  tab = open_game("/?kiln=999999")
+  throw_at(tab, [150])
+  wait_for_clear_air(tab)
+  tab.click("Open the kiln")
+  expect scores_shown(tab) == "0 60 0 98 0 0 0"
+  expect tab.texts(css("h2")) == ["One for the shard pile: 22 out of 100"]
+  expect tab.is_visible("Fire it again") and not tab.is_visible("Next kiln")
 }

@@ -134,3 +134,17 @@ test "each letter does the same wherever the focus is, even if it's held or shif
     }
   }
 }
+
+test "a turn is told the shorter way round, and a whole one leaves the address with no setting" {
+  set_time_limit(120s)
+  tab = open_commission()
+  for (presses, turned, set) in [
+    (15, ", turned 15 strips clockwise", "&set=1_0_0_15"),
+    (1, ", turned 14 strips anticlockwise", "&set=1_0_0_16"),
+    (14, "", ""),
+  ] {
+    for _ in 0..presses { tab.press("e") }
+    expect remark(tab) == "The rust gourd is in its own place{turned}."
+    expect tab.address() == "/?kiln=1&commission=1{set}"
+  }
+}
