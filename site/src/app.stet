@@ -1,6 +1,8 @@
 import icons { Icon }
 import widgets/shortcuts
 
+import ./address
+import ./focus
 import ./hand
 import ./play
 import ./presses
@@ -97,7 +99,7 @@ fn command_for(event: KeyEvent) -> Command? {
 
   // Space belongs to the control that has the focus, except for the button that throws or lights,
   // which would wait until the key came up.
-  if event.key == " " and not event.target_is_self and not play.is_ready_to_throw() { return none }
+  if event.key == " " and not event.target_is_self and not focus.is_on_main_button() { return none }
 
   // That list is the page's only field, and nobody types in it. While it's open, it keeps its keys.
   key = KeyEvent { ..event, in_text_field: false }
@@ -127,7 +129,7 @@ view Page() {
     </header>
     // A screen reader announces a status only if it was there before its words.
     <p class="setting" role="status">
-      if play.is_setting { <span>"Setting kiln {play.addressed}…"</span> }
+      if play.is_setting { <span>"Setting kiln {address.kiln_number}…"</span> }
     </p>
     if play.is_open { <ResultsScreen/> } else { <FiringScreen key={play.current.number}/> }
   </div>
@@ -138,8 +140,8 @@ view CommissionSwitch() {
     <input
       type="checkbox"
       role="switch"
-      checked={play.addresses_commission}
-      on.change={play.toggle_commission()}
+      checked={address.is_commission}
+      on.change={address.toggle_commission()}
     />
     "Commission"
   </label>
@@ -151,7 +153,7 @@ view SoundButton() {
     aria-label={if sounds.is_on { "Turn sound off" } else { "Turn sound on" }}
     on.click={
       sounds.toggle()
-      play.ready_to_throw()
+      focus.move_to_main_button()
     }
   >
     <Icon name={if sounds.is_on { icons.volume_2 } else { icons.volume_x }}/>

@@ -1,13 +1,14 @@
 // The game that's being played.
 import browser
-import router
 
+import ./address
+import ./focus
 import ./hand
 import ./records
 import ./rules/draft
 import ./rules/game { Game }
 import ./rules/geometry { Point }
-import ./rules/kiln { Kiln, KilnNumber }
+import ./rules/kiln { Kiln }
 import ./rules/link
 import ./sounds
 
@@ -19,10 +20,6 @@ const longest_frame_ms = 250.0
 // How long a screen reader has to hear which kiln is being set, before the page is held up.
 const time_to_announce = 150ms
 
-pub live addressed: KilnNumber = KilnNumber.of(router.query("kiln")?.to_int() else 1) else 1
-pub live addresses_commission = router.query("commission") == "1"
-live addressed_setting: Text? = if @addresses_commission { router.query("set") } else { none }
-
 var game = addressed_game()
 pub var shows_hints = false
 
@@ -30,9 +27,6 @@ pub var shows_hints = false
 type Arrival = with_the_page | being_set | being_painted | at(F64)
 
 var arrival = Arrival.with_the_page
-
-// How many times Back or Forward has led to a commission.
-var returns_made = 0
 
 pub live current = @game.kiln
 pub live layout = @game.layout
@@ -52,14 +46,14 @@ pub live is_setting = @arrival is :being_set
 pub live can_set = not @is_lit and @arrival is :at(_)
 
 pub live has_unusable_link =
-  @can_set and @addressed_setting is some(text) and link.parse(text, @layout) is none
+  @can_set and address.setting_text is some(text) and link.parse(text, @layout) is none
 
 fn addressed_game() -> Game {
   claim result.firing.throws.is_empty() and result.is_lit == not result.is_commission()
   claim never uses Storage.set
 
-  var fresh = Game(Kiln(@addressed), is_commission: @addresses_commission)
-  if @addressed_setting is some(text) { fresh.set_by_link(text) }
+  var fresh = Game(Kiln(address.kiln_number), is_commission: address.is_commission)
+  if address.setting_text is some(text) { fresh.set_by_link(text) }
   fresh
 }
 
@@ -80,7 +74,7 @@ pub fn put_all_back() {
   @game.put_all_back()
   keep_setting()
   hand.let_go()
-  ready_to_throw()
+  focus.move_to_main_button()
 }
 
 pub fn set_as_potter() {
@@ -88,16 +82,10 @@ pub fn set_as_potter() {
   @game.set_as_potter()
   keep_setting()
   hand.let_go()
-  ready_to_throw()
+  focus.move_to_main_button()
 }
 
-// No task restarts on `set`, so this interrupts nothing.
-fn keep_setting() {
-  match link.write(@layout) {
-    some(text) => router.replace("?kiln={@current.number}&commission=1&set={text}")
-    none => router.replace("?kiln={@current.number}&commission=1")
-  }
-}
+fn keep_setting() { address.keep_setting(link.write(@layout)) }
 
 pub fn light(pressed_at: F64) {
   if not was_in_view(pressed_at) { return }
@@ -144,55 +132,19 @@ fn begin(take fresh: Game) {
 fn show_firing() {
   hand.let_go()
   window.scroll_to(0, 0)
-  ready_to_throw()
+  focus.move_to_main_button()
 }
 
 pub fn toggle_hints() {
   @shows_hints = not @shows_hints
-  ready_to_throw()
-}
-
-// Without this, the space bar would press the last control again, and not throw or light the kiln.
-pub fn ready_to_throw() {
-  Window.focus(if @is_lit { "throw" } else { "light" })
-}
-
-pub fn is_ready_to_throw() -> Bool {
-  Window.find("#throw, #light", "").any(((_, has_focus)) => has_focus)
-}
-
-pub fn can_move_by(step: Int) -> Bool { KilnNumber.of(@addressed + step) is not none }
-
-pub fn move_by(step: Int) {
-  if can_move_by(step) { go_to(@addressed + step, @addresses_commission) }
-}
-
-pub fn toggle_commission() { go_to(@addressed, not @addresses_commission) }
-
-fn go_to(number: Int, to_commission: Bool) {
-  if to_commission {
-    router.push("?kiln={number}&commission=1")
-  } else {
-    router.push("?kiln={number}")
-  }
-}
-
-// Back and Forward can jump to another setting of the commission that's shown, or bring the whole
-// page back just as it was left. Neither changes the kiln in the address.
-task count_returns {
-  window.on_popstate(_ => count_return())
-  window.on_pageshow(event => if event.persisted { count_return() })
-}
-
-fn count_return() {
-  if @addresses_commission { @returns_made += 1 }
+  focus.move_to_main_button()
 }
 
 // Back, Forward and a reload start a new firing, but Stet restores the scroll that the kiln was
 // left at, and keeps trying while the page is too short for it. So give it room to finish, and undo
 // that before the next frame is painted.
 task undo_restored_scroll {
-  restart on @addressed, @addresses_commission, @returns_made
+  restart on address.visit
 
   style = document.document_element.style
   style.set_property("min-height", "10000vh")
@@ -202,7 +154,7 @@ task undo_restored_scroll {
 }
 
 task follow_address {
-  restart on @addressed, @addresses_commission, @returns_made
+  restart on address.visit
 
   // Setting a kiln holds the page up, so the browser first gets a frame in which to say so.
   claim before Kiln.new(_) { Window.next_frame returned _ }
@@ -210,8 +162,8 @@ task follow_address {
   // Opening a link throws no salt and changes no record.
   claim Game.throw_salt never called and records.note never called
 
-  is_shown = @addressed == @current.number and @addresses_commission == @is_commission
-  if @arrival is :with_the_page and is_shown and @returns_made == 0 {
+  is_shown = address.kiln_number == @current.number and address.is_commission == @is_commission
+  if @arrival is :with_the_page and is_shown and address.visit.2 == 0 {
     // The first kiln is set as the page loads, and is on the screen only from the first frame. A
     // browser that's holding its frames back can still be given presses until then.
     await next_draw()

@@ -1,5 +1,6 @@
 import icons { Icon }
 
+import ../address
 import ../play
 import ../records
 
@@ -10,8 +11,8 @@ pub view KilnPicker() {
     <button
       class="ghost icon"
       aria-label="Kiln before"
-      disabled={not play.can_move_by(-1)}
-      on.click={play.move_by(-1)}
+      disabled={not address.can_move_by(-1)}
+      on.click={address.move_by(-1)}
     >
       <Icon name={icons.chevron_left}/>
     </button>
@@ -34,8 +35,8 @@ pub view KilnPicker() {
     <button
       class="ghost icon"
       aria-label="Kiln after"
-      disabled={not play.can_move_by(1)}
-      on.click={play.move_by(1)}
+      disabled={not address.can_move_by(1)}
+      on.click={address.move_by(1)}
     >
       <Icon name={icons.chevron_right}/>
     </button>

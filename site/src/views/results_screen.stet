@@ -1,3 +1,4 @@
+import ../address
 import ../play
 import ../rules/coat { Finish }
 import ../rules/grading { Grade }
@@ -57,8 +58,8 @@ pub view ResultsScreen() {
     </p>
     <div class="row">
       <button on.click={play.start_over()}>"Fire it again"</button>
-      if play.can_move_by(1) {
-        <button class="primary" disabled={play.is_setting} on.click={play.move_by(1)}>
+      if address.can_move_by(1) {
+        <button class="primary" disabled={play.is_setting} on.click={address.move_by(1)}>
           "Next kiln"
         </button>
       }

@@ -2,6 +2,7 @@
 import icons { Icon }
 import widgets/shortcuts
 
+import ../focus
 import ../hand
 import ../play
 import ../rules/coat { Strip, strip_count }
@@ -99,7 +100,7 @@ view TurnButton(strips: Int) {
     aria-label={if strips > 0 { "Turn clockwise" } else { "Turn anticlockwise" }}
     on.click={
       hand.turn(strips)
-      if event.click_count > 0 { play.ready_to_throw() }
+      if event.click_count > 0 { focus.move_to_main_button() }
     }
   >
     <Icon name={if strips > 0 { icons.rotate_cw } else { icons.rotate_ccw }}/>
