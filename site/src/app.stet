@@ -2,6 +2,7 @@ import icons { Icon }
 import widgets/shortcuts
 
 import ./address
+import ./arrival
 import ./focus
 import ./hand
 import ./play
@@ -10,6 +11,7 @@ import ./records
 import ./rules/firing { Firing }
 import ./rules/game { Game }
 import ./sounds
+import ./ticks  // Nothing calls it, but this starts its tasks.
 import ./views/firing_screen { FiringScreen }
 import ./views/kiln_picker { KilnPicker }
 import ./views/kiln_picture
@@ -129,7 +131,7 @@ view Page() {
     </header>
     // A screen reader announces a status only if it was there before its words.
     <p class="setting" role="status">
-      if play.is_setting { <span>"Setting kiln {address.kiln_number}…"</span> }
+      if arrival.is_waiting { <span>"Setting kiln {address.kiln_number}…"</span> }
     </p>
     if play.is_open { <ResultsScreen/> } else { <FiringScreen key={play.current.number}/> }
   </div>

@@ -3,7 +3,7 @@
 // focus. Stet drops a double click's second `click`, but not the rest of that press.
 import browser
 
-import ./play
+import ./arrival
 
 // Presses this close together belong to one double or triple press.
 const double_press_ms = 500.0
@@ -26,7 +26,7 @@ var key_down_at = 0.0
 // Call this at every `keydown`.
 pub fn is_stray_key(event: KeyEvent) -> Bool {
   if not event.repeat { @key_down_at = event.time_stamp }
-  not play.was_in_view(@key_down_at)
+  not arrival.was_in_view(@key_down_at)
 }
 
 // Call this at every `pointerdown` and `mousedown`.
@@ -105,7 +105,7 @@ fn Start.is_tapped_again(self, event: PointerEvent) -> Bool {
 // The header is the same for every kiln, so it needn't wait for one.
 fn Start.allows(self, event: MouseEvent) -> Bool {
   target = control_at(event)
-  is_in_time = play.was_in_view(@time) or target.closest("header") is not none
+  is_in_time = arrival.was_in_view(@time) or target.closest("header") is not none
   is_in_time and @had_under_pointer(target, event)
 }
 

@@ -2,6 +2,7 @@
 import browser
 import extra/gestures
 
+import ../arrival
 import ../hand
 import ../paint/stage
 import ../play
@@ -65,7 +66,7 @@ pub view PotHandles() {
   }
 
   fn drag(event: PointerEvent) {
-    if not play.was_in_view(@taken_at else return) { return }
+    if not arrival.was_in_view(@taken_at else return) { return }
     motion = @pointers.move(in_window(event)) else return
 
     // Once a move has been canceled, the rest of its drag does nothing.

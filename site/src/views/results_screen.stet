@@ -1,4 +1,5 @@
 import ../address
+import ../arrival
 import ../play
 import ../rules/coat { Finish }
 import ../rules/grading { Grade }
@@ -59,7 +60,7 @@ pub view ResultsScreen() {
     <div class="row">
       <button on.click={play.start_over()}>"Fire it again"</button>
       if address.can_move_by(1) {
-        <button class="primary" disabled={play.is_setting} on.click={address.move_by(1)}>
+        <button class="primary" disabled={arrival.is_waiting} on.click={address.move_by(1)}>
           "Next kiln"
         </button>
       }
