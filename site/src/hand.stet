@@ -38,7 +38,7 @@ pub fn nudge(right: Int, front: Int) {
 pub fn put_down() {
   at = @carried_to else return
   @refusal = @would_be_refused
-  play.put_down(@chosen, at)
+  play.set_pots(:put_down(@chosen, at))
   @carried_to = none
 }
 
@@ -54,5 +54,5 @@ pub fn let_go() {
 
 pub fn turn(strips: Int) {
   @refusal = none
-  play.turn(@chosen, strips)
+  play.set_pots(:turn(@chosen, strips))
 }

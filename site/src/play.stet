@@ -6,8 +6,7 @@ import ./arrival
 import ./focus
 import ./hand
 import ./records
-import ./rules/game { Game }
-import ./rules/geometry { Point }
+import ./rules/game { Change, Game }
 import ./rules/kiln { Kiln }
 import ./rules/link
 import ./scroll
@@ -41,39 +40,19 @@ fn addressed_game() -> Game {
   claim never uses Storage.set
 
   var fresh = Game(Kiln(address.kiln_number), is_commission: address.is_commission)
-  if address.setting_text is some(text) { fresh.set_by_link(text) }
+  if address.setting_text is some(text) { fresh.set_pots(:by_link(text)) }
   fresh
 }
 
-pub fn put_down(index: Int, at: Point) {
+pub fn set_pots(change: Change) {
   if not @can_set { return }
-  @game.put_down(index, at)
-  keep_setting()
+  @game.set_pots(change)
+  address.keep_setting(link.write(@layout))
+  if change is :put_all_back | :as_potter {
+    hand.let_go()
+    focus.move_to_main_button()
+  }
 }
-
-pub fn turn(index: Int, strips: Int) {
-  if not @can_set { return }
-  @game.turn(index, strips)
-  keep_setting()
-}
-
-pub fn put_all_back() {
-  if not @can_set { return }
-  @game.put_all_back()
-  keep_setting()
-  hand.let_go()
-  focus.move_to_main_button()
-}
-
-pub fn set_as_potter() {
-  if not @can_set { return }
-  @game.set_as_potter()
-  keep_setting()
-  hand.let_go()
-  focus.move_to_main_button()
-}
-
-fn keep_setting() { address.keep_setting(link.write(@layout)) }
 
 pub fn light(pressed_at: F64) {
   if not arrival.was_in_view(pressed_at) { return }

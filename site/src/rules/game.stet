@@ -102,50 +102,47 @@ pub fn Game.again(self) -> Game {
 
 pub fn Game.is_commission(self) -> Bool { @par is not none }
 
-// These five change nothing once the kiln is lit.
-pub fn Game.put_down(edit self, index: Int, at: Point) {
-  require 0 <= index < @kiln.pots.size
-  claim every i, was in old @layout.places {
-    is_put_down = i == index and not @is_lit and (old @layout).refusal(index, at) is none
-    @layout.places[i] == if is_put_down { Place { ..was, disc: was.landing(at) } } else { was }
+// A negative number of strips turns a pot anticlockwise.
+pub type Change =
+  | put_down(index: Int, at: Point)
+  | turn(index: Int, strips: Int)
+  | put_all_back
+  | as_potter
+  | by_link(text: Text)
+
+// Nothing changes once the kiln is lit, or for a link that can't be used.
+pub fn Game.set_pots(edit self, change: Change) {
+  require if change is :put_down(index, _) { 0 <= index < @kiln.pots.size }
+  claim if change is :put_down(index, at) {
+    every i, was in old @layout.places {
+      is_put_down = i == index and not @is_lit and (old @layout).refusal(index, at) is none
+      @layout.places[i] == if is_put_down { Place { ..was, disc: was.landing(at) } } else { was }
+    }
+  }
+
+  claim if change is :put_all_back {
+    @is_lit or every place in @layout.places { place.disc == place.home and place.turn == 0 }
+  }
+
+  claim if change is :as_potter { @is_lit or @potters_throws() is not none }
+  claim if change is :by_link(text) {
+    if not @is_lit and link.parse(text, old @layout) is some(linked) {
+      @layout == linked
+    } else {
+      identical(self, old self)
+    }
   }
 
   if @is_lit { return }
-  @layout.put_down(index, at)
-  @firing = Firing(@layout.discs(), @firing.scoops, tick: @firing.tick)
-}
-
-pub fn Game.turn(edit self, index: Int, strips: Int) {
-  if not @is_lit { @layout.turn(index, strips) }
-}
-
-pub fn Game.put_all_back(edit self) {
-  claim @is_lit or every place in @layout.places { place.disc == place.home and place.turn == 0 }
-
-  if @is_lit { return }
-  @layout.put_back(List.filled(@kiln.pots.size, 0))
-  @firing = Firing(@layout.discs(), @firing.scoops, tick: @firing.tick)
-}
-
-pub fn Game.set_as_potter(edit self) {
-  claim @is_lit or @potters_throws() is not none
-
-  if @is_lit { return }
-  way = @par else panic("only a commission is ever unlit")
-  @layout.put_back(way.turns)
-  @firing = Firing(@layout.discs(), @firing.scoops, tick: @firing.tick)
-}
-
-// A text that can't be used changes nothing either.
-pub fn Game.set_by_link(edit self, text: Str) {
-  claim if not @is_lit and link.parse(text, old @layout) is some(linked) {
-    @layout == linked
-  } else {
-    identical(self, old self)
+  match change {
+    :put_down(index, at) => @layout.put_down(index, at)
+    :turn(index, strips) => @layout.turn(index, strips)
+    :put_all_back => @layout.put_back(List.filled(@kiln.pots.size, 0))
+    :as_potter => @layout.put_back(@par?.turns else panic("only a commission is ever unlit"))
+    :by_link(text) => @layout = link.parse(text, @layout) else return
   }
 
-  if @is_lit { return }
-  @layout = link.parse(text, @layout) else return
+  // The draft goes round the pots as they now stand, and the damper swings on.
   @firing = Firing(@layout.discs(), @firing.scoops, tick: @firing.tick)
 }
 

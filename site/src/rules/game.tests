@@ -64,7 +64,7 @@ fn fire(edit game: Game, throws: [Int]) {
 test "a commission is filled only when every pot is Good, and a pot's order turns with it" {
   var game = commission()
   for (strips, jars_score, is_filled) in [(0, 44, false), (3, 65, false), (1, 70, true)] {
-    game.turn(jar, strips)
+    game.set_pots(:turn(jar, strips))
     fire(edit game, [150, 420])
     expect game.scores() == [100, jars_score, 85, 98] and (game.fill() is not none) == is_filled
     game = game.again()
@@ -76,14 +76,14 @@ test "the damper swings on as a pot is moved, and lighting starts it again and f
   var game = commission()
   for _ in 0..100 { expect not game.advance() and not game.throw_salt() }
 
-  game.put_down(jar, behind_jar)
+  game.set_pots(:put_down(jar, behind_jar))
   expect game.firing.tick == 100 and game.firing.pots[jar].center == behind_jar
   game.light()
   lit = copy game
-  game.put_down(jar, Point { x: -1539, y: -2725 })
-  game.turn(jar, 1)
-  game.put_all_back()
-  game.set_as_potter()
+  game.set_pots(:put_down(jar, Point { x: -1539, y: -2725 }))
+  game.set_pots(:turn(jar, 1))
+  game.set_pots(:put_all_back)
+  game.set_pots(:as_potter)
   expect game == lit
   fire(edit game, [150, 420])
   expect game.scores() == [100, 70, 85, 98] and game.fill() == Fill { kiln: 1, scoops: 2, par: 2 }
@@ -92,16 +92,16 @@ test "the damper swings on as a pot is moved, and lighting starts it again and f
 test "the potter's throws are given only while the setting is the potter's" {
   var game = commission()
   expect game.potters_throws() is none
-  game.put_down(jar, behind_jar)
-  game.set_as_potter()
+  game.set_pots(:put_down(jar, behind_jar))
+  game.set_pots(:as_potter)
   expect game.potters_throws() == [30, 420]
-  game.turn(jar, 1)
+  game.set_pots(:turn(jar, 1))
   expect game.potters_throws() is none
-  game.turn(jar, 29)
+  game.set_pots(:turn(jar, 29))
   expect game.potters_throws() == [30, 420]
-  game.put_down(jar, behind_jar)
+  game.set_pots(:put_down(jar, behind_jar))
   expect game.potters_throws() is none
-  game.put_all_back()
+  game.set_pots(:put_all_back)
   expect game == commission()
 }
 

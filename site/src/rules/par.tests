@@ -2,7 +2,7 @@ import ./game { Game }
 
 // Follows the rings in the second swing, so that a throw can be early even at the start of one.
 fn fills(take game: Game, ticks_late: Int = 0) -> Bool {
-  game.set_as_potter()
+  game.set_pots(:as_potter)
   game.light()
   rings = game.potters_throws() else panic("the setting is the potter's")
   for tick in 0..2 * draft.swing_ticks + vapor.lifetime {

@@ -76,8 +76,8 @@ pub view SettingControls() {
       </select>
       <TurnButton strips={1}/>
     </div>
-    <button id="put-back" on.click={play.put_all_back()}>"Put all back"</button>
-    <button id="as-potter" on.click={play.set_as_potter()}>"Set it as the potter does"</button>
+    <button id="put-back" on.click={play.set_pots(:put_all_back)}>"Put all back"</button>
+    <button id="as-potter" on.click={play.set_pots(:as_potter)}>"Set it as the potter does"</button>
     // Space lights the kiln as it goes down, so no browser may click this as it comes up.
     <button
       id="light"
