@@ -28,6 +28,14 @@ claim never uses Game.throw_salt except [
 claim never uses Game.throw_salt except [play.throw_salt]
 claim never uses Firing.throw_scoop except [Game.throw_salt]
 
+// No press throws salt or lights the kiln until it's known not to be a stray.
+claim before Game.throw_salt(_) { is_no_stray() }
+claim before Game.light(_) { is_no_stray() }
+
+spec fn is_no_stray() -> Bool {
+  presses.is_stray_key returned false or presses.is_stray_bare_click returned false
+}
+
 // A Game can't change once it's open, and only starting over or moving to another kiln replaces it.
 claim never uses Game.new except [play.addressed_game]
 claim never uses Game.again except [play.start_over]
@@ -78,8 +86,8 @@ fn press_key(event: KeyEvent) {
 
   command = command_for(event) else return
   match command {
-    :throw_salt => play.throw_salt(event.handle, event.time_stamp)
-    :light => play.light(event.time_stamp)
+    :throw_salt => play.throw_salt(event.handle)
+    :light => play.light()
     :turn(strips) => hand.turn(strips)
     :cancel_move => hand.let_go()
     :start_over => play.start_over()
@@ -113,11 +121,8 @@ view Page() {
     class="game dark"
     on.mount={presses.drop_stray_clicks()}
     on.pointerdown={presses.note(event)}
-    on.mousedown={
-      // This is what would move the focus.
-      if presses.is_stray(event) { event.prevent_default() }
-      presses.note(event)
-    }
+    // A `mousedown` is what would move the focus.
+    on.mousedown={if presses.is_stray_down(event) { event.prevent_default() }}
     on.pointercancel={presses.forget()}
     on.keydown={press_key(event)}
   >

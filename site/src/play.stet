@@ -30,6 +30,8 @@ pub live total = @game.total()
 pub live fill = @game.fill()
 pub live is_finished = @game.is_finished()
 pub live can_open = @game.can_open()
+
+// During the wait for a kiln the address is already the next one's, so no setting may be put in it.
 pub live can_set = not @is_lit and arrival.is_shown
 
 pub live has_unusable_link =
@@ -54,18 +56,17 @@ pub fn set_pots(change: Change) {
   }
 }
 
-pub fn light(pressed_at: F64) {
-  if not arrival.was_in_view(pressed_at) { return }
+pub fn light() {
   @game.light()
   show_firing()
 }
 
-pub fn throw_salt(press: EventHandle, pressed_at: F64) {
+pub fn throw_salt(press: EventHandle) {
   claim before Game.throw_salt(_) { is_happening(press) returned true }
-  claim after arrival.was_in_view(_) returned true { Game.throw_salt called }
+  claim Game.throw_salt called
 
   if not is_happening(press) { panic("salt is thrown only while a press is being handled") }
-  if arrival.was_in_view(pressed_at) and @game.throw_salt() { sounds.crackle(@firing.tick) }
+  if @game.throw_salt() { sounds.crackle(@firing.tick) }
 }
 
 // This is false after any wait, so a timer can't use a press again, and nor can it make one up.

@@ -1,6 +1,17 @@
 // A press is a stray if it was meant for an earlier screen: it began before this kiln was shown, or
-// its control has come under the pointer since. A stray neither works a control nor gives one the
-// focus. Stet drops a double click's second `click`, but not the rest of that press.
+// its control has come under the pointer since. Each kind of press has one check here.
+//
+//   The press            Its check             Who asks
+//   a key                is_stray_key          the page's key handler
+//   a pointer's click    drop_stray_clicks     the page, before any control hears it
+//   a pointer going down is_stray_down         the page, to keep the focus, and a pot, to stay put
+//   the rest of a drag   is_stray_drag         a pot, since a drag can outlast its kiln
+//   a bare click         is_stray_bare_click   the controls that light the kiln or throw salt
+//
+// A bare click has no pointer behind it, as a screen reader's may not, so the page lets it through.
+// During the wait for a kiln, two more guards hold back what's left. `play.can_set` keeps a bare
+// click or the end of a drag from changing the setting, and Next kiln is disabled, so that a bare
+// click can't skip a kiln.
 import browser
 
 import ./arrival
@@ -14,10 +25,15 @@ const controls = "button, label, select, canvas"
 // How the page stood as a press began, or the double press that it's part of.
 data Start { time: F64, x: F64, y: F64, target: Element, boxes: List<(Element, DOMRect)> }
 
+// Where the latest press is judged from. It's none if that began before the page's script did.
 var start: Start? = none
-var earlier_start: Start? = none
 
-// A screen reader may click without pressing first.
+// The start of the press before, until a `mousedown` says whether the two are a double click.
+var previous_start: Start? = none
+
+var last_noted: MouseEvent? = none
+
+// This is false for a bare click.
 var awaits_click = false
 
 // When the key that may now be repeating went down.
@@ -29,10 +45,36 @@ pub fn is_stray_key(event: KeyEvent) -> Bool {
   not arrival.was_in_view(@key_down_at)
 }
 
-// Call this at every `pointerdown` and `mousedown`.
+// Stet drops a double click's second `click` too, but not one that began before a kiln was shown.
+pub fn drop_stray_clicks() {
+  window.on_click(event => {
+    // One that comes from a key has no count.
+    if event.detail == 0 or not replace(edit @awaits_click, false) { return }
+    if is_allowed(event) { return }
+    event.prevent_default()
+    event.stop_propagation()
+  }, capture: true)
+}
+
+// For a `pointerdown` or a `mousedown`, whether or not it has been noted.
+pub fn is_stray_down(event: PointerEvent) -> Bool {
+  note(event)
+  not is_allowed(browser_event(event))
+}
+
+pub fn is_stray_drag(began_at: F64) -> Bool { not arrival.was_in_view(began_at) }
+
+// A click that a pointer made has been judged already, and passes this too.
+pub fn is_stray_bare_click(event: PointerEvent) -> Bool {
+  not arrival.was_in_view(event.time_stamp)
+}
+
+// Every `pointerdown` and `mousedown` has to be noted. Noting one again does nothing.
 pub fn note(event: PointerEvent) {
-  @earlier_start = replace(edit @start, start_for(event))
+  if @last_noted == browser_event(event) { return }
+  @last_noted = browser_event(event)
   @awaits_click = true
+  if event.click_count == 0 { note_pointer_down(event) } else { note_click_count(event) }
 }
 
 // Call this when the browser takes a finger over, to scroll.
@@ -41,37 +83,22 @@ pub fn forget() {
   @awaits_click = false
 }
 
-// For a `pointerdown` or a `mousedown` that hasn't been noted yet. A press has no start if it began
-// before the page's script did.
-pub fn is_stray(event: PointerEvent) -> Bool {
-  not (start_for(event)?.allows(browser_event(event)) else false)
+// The browser counts taps only as the finger lifts, by when it could have moved a pot. So a double
+// tap is told here, by its time and place, and keeps the start of its first half.
+fn note_pointer_down(event: PointerEvent) {
+  @previous_start = @start
+  is_double_tap = @start?.is_tapped_again(event) else false
+  if not is_double_tap { @start = start_of(event) }
 }
 
-// No control hears a stray's click, so none has to ask. One that comes from a key has no count.
-pub fn drop_stray_clicks() {
-  window.on_click(event => {
-    if event.detail == 0 or not replace(edit @awaits_click, false) { return }
-    if @start?.allows(event) else false { return }
-    event.prevent_default()
-    event.stop_propagation()
-  }, capture: true)
+// The browser counts clicks by the player's own settings, but only at `mousedown`. If it says that
+// this is a double click, the press takes the start of its first half.
+fn note_click_count(event: PointerEvent) {
+  first = @previous_start.take() else return
+  if first.is_clicked_again(event) { @start = first }
 }
 
-// The browser counts clicks by the player's own settings, but only at `mousedown`. A mouse sends
-// that at once, and a finger not until it's lifted, by when it could have moved a pot.
-fn start_for(event: PointerEvent) -> Start? {
-  if event.click_count == 0 {
-    return if @start is some(first) and first.is_tapped_again(event) {
-      first
-    } else {
-      start_of(event)
-    }
-  }
-
-  first = @earlier_start else return @start
-  is_repeat = event.click_count == 2 or (event.click_count > 2 and first.is_just_before(event))
-  if is_repeat { first } else { @start }
-}
+fn is_allowed(event: MouseEvent) -> Bool { @start?.allows(event) else false }
 
 fn start_of(event: PointerEvent) -> Start {
   Start {
@@ -95,6 +122,10 @@ fn control_at(event: MouseEvent) -> Element {
 
 fn Start.is_just_before(self, event: PointerEvent) -> Bool {
   event.time_stamp - @time <= double_press_ms
+}
+
+fn Start.is_clicked_again(self, event: PointerEvent) -> Bool {
+  event.click_count == 2 or (event.click_count > 2 and @is_just_before(event))
 }
 
 fn Start.is_tapped_again(self, event: PointerEvent) -> Bool {

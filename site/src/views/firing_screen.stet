@@ -1,6 +1,7 @@
 import widgets/shortcuts
 
 import ../play
+import ../presses
 import ../rules/game { Game }
 import ./kiln_picture { KilnPicture }
 import ./save_warning { SaveWarning }
@@ -42,9 +43,10 @@ pub view FiringScreen() {
 }
 
 fn press_button(event: PointerEvent) {
-  claim play.throw_salt called and Game.throw_salt.calls.size <= 1
+  claim play.throw_salt called or presses.is_stray_bare_click returned true
+  claim Game.throw_salt.calls.size <= 1
 
-  play.throw_salt(event.handle, event.time_stamp)
+  if not presses.is_stray_bare_click(event) { play.throw_salt(event.handle) }
 }
 
 view Salt() {

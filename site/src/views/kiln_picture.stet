@@ -4,6 +4,7 @@ import ../hand
 import ../paint/chamber
 import ../paint/scene { Grip, Scene }
 import ../play
+import ../presses
 import ../rules/game { Game }
 import ./pot_handles { PotHandles }
 
@@ -40,9 +41,10 @@ fn fit_to_screen(canvas: HTMLCanvasElement) {
 }
 
 fn press_kiln(event: PointerEvent) {
-  claim play.throw_salt called and Game.throw_salt.calls.size <= 1
+  claim play.throw_salt called or presses.is_stray_bare_click returned true
+  claim Game.throw_salt.calls.size <= 1
 
-  play.throw_salt(event.handle, event.time_stamp)
+  if not presses.is_stray_bare_click(event) { play.throw_salt(event.handle) }
 }
 
 pub view KilnPicture() {

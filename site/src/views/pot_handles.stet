@@ -2,7 +2,6 @@
 import browser
 import extra/gestures
 
-import ../arrival
 import ../hand
 import ../paint/stage
 import ../play
@@ -59,14 +58,14 @@ pub view PotHandles() {
   }
 
   fn take_pot(index: Int, event: PointerEvent) {
-    if presses.is_stray(event) { return }
+    if presses.is_stray_down(event) { return }
     @taken_at = event.time_stamp
     hand.choose(index)
     focus_in_place("pot-{index}")
   }
 
   fn drag(event: PointerEvent) {
-    if not arrival.was_in_view(@taken_at else return) { return }
+    if presses.is_stray_drag(@taken_at else return) { return }
     motion = @pointers.move(in_window(event)) else return
 
     // Once a move has been canceled, the rest of its drag does nothing.

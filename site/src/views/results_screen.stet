@@ -60,6 +60,7 @@ pub view ResultsScreen() {
     <div class="row">
       <button on.click={play.start_over()}>"Fire it again"</button>
       if address.can_move_by(1) {
+        // The results stay up during the wait, when another click would skip a kiln.
         <button class="primary" disabled={arrival.is_waiting} on.click={address.move_by(1)}>
           "Next kiln"
         </button>

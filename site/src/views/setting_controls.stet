@@ -5,6 +5,7 @@ import widgets/shortcuts
 import ../focus
 import ../hand
 import ../play
+import ../presses
 import ../rules/coat { Strip, strip_count }
 import ../rules/geometry { Point }
 import ../rules/layout { Place, Refusal }
@@ -84,7 +85,7 @@ pub view SettingControls() {
       class="primary"
       aria-label="Light the kiln"
       autofocus
-      on.click={play.light(event.time_stamp)}
+      on.click={if not presses.is_stray_bare_click(event) { play.light() }}
       on.keyup.space={event.prevent_default()}
     >
       "Light the kiln"
