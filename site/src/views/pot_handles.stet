@@ -6,7 +6,7 @@ import ../hand
 import ../paint/stage
 import ../play
 import ../presses
-import ../rules/geometry { Disc }
+import ../rules/geometry { Disc, Point }
 import ../rules/vector { Vector }
 
 // A handle is this much wider than its pot, which helps a finger and can't reach another's.
@@ -35,82 +35,90 @@ fn in_window(event: PointerEvent) -> PointerEvent {
   PointerEvent { ..event, x: event.client_x, y: event.client_y }
 }
 
+// One pointer's press on a pot, from going down until it's lifted.
+data Drag {
+  pointer_id: Int,
+  // This tells a drag from a tap that slips.
+  tracker: gestures.Pointers,
+  // A stray press takes no pot, and so drags none.
+  took_pot_at: F64? = none,
+  // Where the pointer has carried the pot, which may be outside the picture.
+  carried_to: Vector? = none,
+}
+
+fn Drag.new(down: PointerEvent) -> Drag {
+  var tracker = gestures.Pointers()
+  tracker.press(in_window(down))
+  Drag { pointer_id: down.id, tracker }
+}
+
+// Returns where this move takes the pot, or none if it doesn't move it.
+fn Drag.follow(edit self, event: PointerEvent) -> Point? {
+  if presses.is_stray_drag(try @took_pot_at) { return none }
+  motion = try @tracker.move(in_window(event))
+
+  // Once a move has been canceled, the rest of its drag does nothing.
+  if @carried_to is not none and hand.carried_to is none { return none }
+  units = stage.width / event.width / stage.scale
+  from = @carried_to else vector.of(hand.position())
+  to = from.plus(Vector { x: motion.dx * units, y: motion.dy * units / stage.tilt })
+  @carried_to = to
+  to.nearest_point()
+}
+
 pub view PotHandles() {
   // This follows only the first pointer that's down, so a second finger can't snatch the pot.
-  var pointers = gestures.Pointers()
-  var pointer_id: Int? = none
+  var drag: Drag? = none
 
-  // When the pointer took its pot. A stray press takes none, and so drags none.
-  var taken_at: F64? = none
-
-  // Where the pointer has taken the pot, which may be outside the picture.
-  var dragged_to: Vector? = none
+  fn is_dragging(event: PointerEvent) -> Bool { @drag?.pointer_id == event.id }
 
   // The same pointer can go down twice if its lift went unheard.
-  fn may_grip(event: PointerEvent) -> Bool {
-    event.button == 0 and (@pointer_id is none or @pointer_id == event.id)
-  }
-
-  fn grip(event: PointerEvent) {
-    if not may_grip(event) { return }
-    @pointer_id = event.id
-    @pointers.press(in_window(event))
+  fn begin_drag(index: Int, event: PointerEvent) {
+    if event.button != 0 or (@drag is not none and not is_dragging(event)) { return }
+    @drag = Drag(event)
+    if event.touch or event.pen { take_pot(index, event) }
   }
 
   fn take_pot(index: Int, event: PointerEvent) {
     if presses.is_stray_down(event) { return }
-    @taken_at = event.time_stamp
+    if edit @drag is some(drag) { drag.took_pot_at = event.time_stamp }
     hand.choose(index)
     focus_in_place("pot-{index}")
   }
 
-  fn drag(event: PointerEvent) {
-    if presses.is_stray_drag(@taken_at else return) { return }
-    motion = @pointers.move(in_window(event)) else return
-
-    // Once a move has been canceled, the rest of its drag does nothing.
-    if @dragged_to is not none and hand.carried_to is none { return }
-    units = stage.width / event.width / stage.scale
-    from = @dragged_to else vector.of(hand.position())
-    to = from.plus(Vector { x: motion.dx * units, y: motion.dy * units / stage.tilt })
-    @dragged_to = to
-    hand.carry_to(to.nearest_point())
+  fn carry(event: PointerEvent) {
+    if edit @drag is some(drag) and drag.follow(event) is some(point) { hand.carry_to(point) }
   }
 
   fn drop(event: PointerEvent) {
-    if @pointer_id != event.id { return }
-    if @dragged_to is not none {
+    if not is_dragging(event) { return }
+    if @drag?.carried_to is not none {
       hand.put_down()
 
       // Space would otherwise lift the pot again.
       focus_in_place("light")
     }
 
-    release()
+    @drag = none
   }
 
-  fn release() {
-    @pointers = gestures.Pointers()
-    @pointer_id = none
-    @taken_at = none
-    @dragged_to = none
+  fn cancel(event: PointerEvent) {
+    if not is_dragging(event) { return }
+    hand.let_go()
+    @drag = none
   }
 
   <div
     class="handles"
     role="group"
     aria-label="Pots"
-    on.pointerdown={grip(event)}
-    on.pointermove={drag(event)}
+    // With both of these, it follows a pointer that has left the pot, or the kiln.
+    on.pointerdown={}
+    on.pointermove={carry(event)}
     on.pointerup={drop(event)}
-    on.pointercancel={
-      if @pointer_id == event.id {
-        hand.let_go()
-        release()
-      }
-    }
+    on.pointercancel={cancel(event)}
     // The browser's menu would take the pointer away without a word.
-    on.contextmenu={if @pointer_id is not none { event.prevent_default() }}
+    on.contextmenu={if @drag is not none { event.prevent_default() }}
   >
     for i, place in play.layout.places key i {
       is_chosen = i == hand.chosen
@@ -129,11 +137,7 @@ pub view PotHandles() {
         on.focus={hand.choose(i)}
         on.blur={if hand.chosen == i and hand.carried_to is not none { hand.let_go() }}
         on.keydown={press_key(i, event)}
-        on.pointerdown={
-          if not may_grip(event) { return }
-          release()
-          if event.touch or event.pen { take_pot(i, event) }
-        }
+        on.pointerdown={begin_drag(i, event)}
         // Until now, there's no telling whether a mouse's press is the end of a double click.
         on.mousedown={if event.button == 0 { take_pot(i, event) }}
         // A pointer's click only chooses the pot. One that comes from a key has no count.
