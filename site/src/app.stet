@@ -50,8 +50,7 @@ claim never uses Game.advance except [play.advance]
 // switch.
 claim before records.note(played) { played.is_finished() or played.is_open }
 claim never uses records.save except [records.note]
-claim never uses records.save_fill except [records.note]
-claim never uses Storage.set except [records.save, records.save_fill, sounds.toggle]
+claim never uses Storage.set except [records.save, sounds.toggle]
 
 view Page() {
   <div
