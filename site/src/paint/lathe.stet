@@ -2,7 +2,7 @@
 // changes as it turns, and it only has to be done once.
 import math { tau }
 
-import ../rules/setting { Form }
+import ../rules/pottery { Form }
 
 // The pot's surface is divided into upright columns, and into rows from the foot up.
 pub const columns = 720

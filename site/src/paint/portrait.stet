@@ -2,7 +2,7 @@
 import browser
 
 import ../rules/coat { Coat }
-import ../rules/setting { Pot }
+import ../rules/pottery { Pot }
 import ../rules/vector { Vector }
 import ./lathe { Shape }
 import ./stage { Pen }

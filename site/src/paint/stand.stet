@@ -4,7 +4,7 @@ import math { tau }
 
 import ../rules/coat { Coat }
 import ../rules/grading { Order }
-import ../rules/setting { Pot }
+import ../rules/pottery { Pot }
 import ../rules/vector { Vector }
 import ./guides
 import ./lathe

@@ -3,7 +3,7 @@
 import random { Rng }
 
 import ../rules/coat { Coat, Grains, strip_count }
-import ../rules/setting { Slip }
+import ../rules/pottery { Slip }
 import ./lathe { Shape, byte, columns, rows }
 
 const columns_per_strip = columns / strip_count

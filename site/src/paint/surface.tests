@@ -1,4 +1,4 @@
-import ../rules/setting { Form }
+import ../rules/pottery { Form }
 
 // The colors of a cobalt jar, seen from the side, that has glaze on strips `from..to`.
 fn colors(from: Int, to: Int, grains: Grains, turn: u16 = 0) -> List<(Int, Color)> {

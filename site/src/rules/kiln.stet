@@ -4,7 +4,7 @@ import random
 import ./clearance
 import ./grading { Score }
 import ./potter { Plan }
-import ./setting { Pot, PotCount }
+import ./pottery { Pot, PotCount }
 import ./vapor
 
 pub type KilnNumber = Int where 1 <= it <= 999_999
@@ -35,7 +35,7 @@ pub fn Kiln.new(number: KilnNumber) -> Kiln {
   (pot_count, scoops) = size_of(number)
   var rng = random.stream(series, number)
   loop {
-    pots = setting.arrange(edit rng, pot_count)
+    pots = pottery.arrange(edit rng, pot_count)
     plan = potter.plan(pots.map(pot => pot.disc), scoops)
     if plan.scores.all(points => grading.grade_of(points) is :prize | :good) {
       return Kiln { number, pots, plan }

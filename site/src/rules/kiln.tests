@@ -60,3 +60,11 @@ test "a kiln's number still gives the pots, orders and glaze that it always has"
 
   expect checksum == expected
 }
+
+test "the kilns that drew a place at just the wall's gap still pass it over" {
+  (number, expected) = each(
+    (568_376, [-1517, 2322, -809, 1154, 3214, 782, 2675]),
+    (604_078, [-1679, 2027, -2353, 3728, 1838, -3373, -1020]),
+  )
+  expect Kiln(number).pots.map(pot => Int(pot.disc.center.x)) == expected
+}

@@ -2,11 +2,17 @@
 import ./clearance
 import ./coat { Strip, strip_count }
 import ./draft
-import ./geometry { Disc, Point, are_apart }
-import ./setting
+import ./geometry { Disc, Point, are_apart, kiln_radius }
 import ./vapor
 
 const most_moved = 2
+
+// The least room that a pot needs, edge to edge. With this much between two pots, no wisp is in
+// reach of both.
+const pot_gap = 2 * vapor.reach
+const wall_gap = 520
+const flue_gap = 450
+const firebox_gap = 1000
 
 // A pot that's put down this near to its own place goes back there.
 const home_reach = 200
@@ -61,8 +67,9 @@ pub fn Layout.with_places(self, take places: List<Place>) -> Layout? {
   claim if result is some(layout) { layout.places == places }
 
   if places.count(place => place.is_moved()) > most_moved { return none }
-  for i, place in places {
-    if obstacle(places, i, place.disc) is not none { return none }
+  discs = places.map(place => place.disc)
+  for i, disc in discs {
+    if obstacle(disc, discs, own_index: i) is not none { return none }
   }
 
   Layout { places }
@@ -102,19 +109,26 @@ pub fn Layout.refusal(self, index: Int, at: Point) -> Refusal? {
     return :two_are_moved
   }
 
-  obstacle(@places, index, disc)
+  obstacle(disc, @discs(), own_index: index)
 }
 
-// What the pot with this index would be too near, if it stood on this disc.
-fn obstacle(places: [Place], index: Int, disc: Disc) -> Refusal? {
-  if setting.wall_room(disc) < 0 { return :wall }
-  if not are_apart(disc, draft.flue, setting.flue_gap) { return :flue }
-  if not are_apart(disc, draft.firebox, setting.firebox_gap) { return :firebox }
-  for i, other in places {
-    if i != index and not are_apart(disc, other.disc, setting.pot_gap) { return :pot(i) }
+// What a pot on this disc would be too near. If it's one of `pots`, `own_index` says which.
+pub fn obstacle(disc: Disc, pots: [Disc], own_index: Int? = none) -> Refusal? {
+  if wall_room(disc) < 0 { return :wall }
+  if not are_apart(disc, draft.flue, flue_gap) { return :flue }
+  if not are_apart(disc, draft.firebox, firebox_gap) { return :firebox }
+  for i, other in pots {
+    if own_index != i and not are_apart(disc, other, pot_gap) { return :pot(i) }
   }
 
   none
+}
+
+// This is 0 if the pot has just the least gap from the wall, and negative if it has less. It's a
+// difference of squares, so that nothing is rounded.
+pub fn wall_room(disc: Disc) -> Int {
+  furthest = kiln_radius - wall_gap - disc.radius
+  furthest * furthest.abs() - disc.center.squared_distance(Point { x: 0, y: 0 })
 }
 
 // If the move is refused, the pot stays where it was.

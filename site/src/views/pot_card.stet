@@ -5,7 +5,7 @@ import extra/gestures
 import ../paint/stand { Stand }
 import ../rules/coat { Coat, strip_count }
 import ../rules/grading { Order, Score }
-import ../rules/setting { Pot }
+import ../rules/pottery { Pot }
 
 const turn_ms = 9000.0
 

@@ -1,6 +1,7 @@
 import ./coat
 import ./vapor { Wisp, WispNumber }
 import ./vector
+import ./draft
 
 fn arranged(seed: Int, count: PotCount) -> List<Pot> {
   var rng = random.new(seed)

@@ -1,9 +1,10 @@
-// Sets pots in the kiln at random, with room for the draft to pass between them.
+// Makes a kiln's pots at random, and gives each its own place, with room for the draft to pass
+// between them.
 import random { Rng }
 
 import ./clearance
-import ./draft
-import ./geometry { Disc, Point, are_apart, kiln_radius }
+import ./geometry { Disc, Point }
+import ./layout
 import ./vapor
 
 pub type Form = bottle | jar | vase | gourd | crock | urn | flask
@@ -17,12 +18,6 @@ pub fn Pot.name(self) -> Text { "{@slip.name} {@form.name}" }
 
 // No two pots in a kiln have the same form, so each has a name of its own.
 pub type PotCount = Int where 1 <= it <= 7
-
-// With this much room between two pots, no wisp is in reach of both.
-pub const pot_gap = 2 * vapor.reach
-const wall_gap = 520
-pub const flue_gap = 450
-pub const firebox_gap = 1000
 
 pub fn arrange(edit rng: Rng, count: PotCount) -> List<Pot> {
   claim result.size == count and vapor.has_room(result.map(pot => pot.disc))
@@ -52,16 +47,9 @@ fn scatter(edit rng: Rng, count: PotCount) -> List<Disc> {
   discs.sorted_by(disc => disc.center.y)
 }
 
+// A player may put a pot at just the wall's gap, but a pot's own place has never been there.
+// Allowing it would change the pots of some kilns, which links and records name only by their
+// numbers.
 fn fits(disc: Disc, others: [Disc]) -> Bool {
-  wall_room(disc) > 0
-    and are_apart(disc, draft.flue, flue_gap)
-    and are_apart(disc, draft.firebox, firebox_gap)
-    and others.all(other => are_apart(disc, other, pot_gap))
-}
-
-// This is 0 if the pot has just the least gap from the wall, and negative if it has less. It's a
-// difference of squares, so that nothing is rounded.
-pub fn wall_room(disc: Disc) -> Int {
-  furthest = kiln_radius - wall_gap - disc.radius
-  furthest * furthest.abs() - disc.center.squared_distance(Point { x: 0, y: 0 })
+  layout.obstacle(disc, others) is none and layout.wall_room(disc) != 0
 }
