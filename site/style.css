@@ -60,7 +60,7 @@ h3 {
   margin: 0;
 }
 
-.setting {
+.waiting {
   position: fixed;
   inset: 30% 0 auto;
   z-index: 1;
@@ -69,7 +69,7 @@ h3 {
   pointer-events: none;
 }
 
-.setting span {
+.waiting span {
   padding: 0.75rem 1.5rem;
   border: 1px solid #74482c;
   border-radius: var(--radius);

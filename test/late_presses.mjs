@@ -1,5 +1,5 @@
 #!/usr/bin/env node
-// Setting a kiln holds the page up, so it hears of a press that was made meanwhile only once the kiln
+// Making a kiln holds the page up, so it hears of a press that was made meanwhile only once the kiln
 // is shown. These presses are sent then, and stamped with the time at which they were made.
 import assert from "node:assert/strict";
 

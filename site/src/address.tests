@@ -204,7 +204,7 @@ test "the address waits for a pot to be put down, and then changes without inter
   top = tab.bounding_box(css("html")).y
   expect top < 0.0 and tab.address() == commission
   sim.always(
-    () => tab.count(css(".setting span")) == 0,
+    () => tab.count(css(".waiting span")) == 0,
     () => {
       tab.press("enter")
       wait(1s)

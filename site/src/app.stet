@@ -71,7 +71,7 @@ view Page() {
       <SoundButton/>
     </header>
     // A screen reader announces a status only if it was there before its words.
-    <p class="setting" role="status">
+    <p class="waiting" role="status">
       if arrival.is_waiting { <span>"Setting kiln {address.kiln_number}…"</span> }
     </p>
     if play.is_open { <ResultsScreen/> } else { <FiringScreen key={play.current.number}/> }

@@ -1,7 +1,7 @@
 // The player's hand in an unlit commission: the pot that it's on, and where that's being carried.
 import ./play
 import ./rules/geometry { Coordinate, Point }
-import ./rules/layout { Refusal }
+import ./rules/setting { Refusal }
 
 // How far an arrow key carries a pot.
 const step = 100
@@ -14,9 +14,9 @@ pub var carried_to: Point? = none
 // Why the last move was refused.
 pub var refusal: Refusal? = none
 
-pub live would_be_refused: Refusal? = play.layout.refusal(@chosen, position())
+pub live would_be_refused: Refusal? = play.setting.refusal(@chosen, position())
 
-pub fn position() -> Point { @carried_to else play.layout.places[@chosen].disc.center }
+pub fn position() -> Point { @carried_to else play.setting.places[@chosen].disc.center }
 
 pub fn choose(index: Int) {
   if index == @chosen { return }
@@ -25,7 +25,7 @@ pub fn choose(index: Int) {
 }
 
 pub fn carry_to(point: Point) {
-  if play.can_set { @carried_to = point }
+  if play.can_set_pots { @carried_to = point }
 }
 
 // A step that would leave the picture is ignored, so that the same keys always lead back.

@@ -92,6 +92,6 @@ pub fn throw_after(tab: BrowserTab, time: Duration) {
 
 // Returns just after the kiln in the address is shown, before its first tick.
 pub fn wait_for_kiln(tab: BrowserTab) {
-  expect test_tabs.becomes_true(1s, () => tab.count(css(".setting span")) == 0)
+  expect test_tabs.becomes_true(1s, () => tab.count(css(".waiting span")) == 0)
   wait(1ms)
 }

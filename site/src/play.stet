@@ -16,7 +16,7 @@ var game = addressed_game()
 pub var shows_hints = false
 
 pub live current = @game.kiln
-pub live layout = @game.layout
+pub live setting = @game.setting
 pub live firing = @game.firing
 pub live par = @game.par.map(way => way.throws.size)
 pub live is_commission = @game.is_commission()
@@ -32,10 +32,10 @@ pub live is_finished = @game.is_finished()
 pub live can_open = @game.can_open()
 
 // During the wait for a kiln the address is already the next one's, so no setting may be put in it.
-pub live can_set = not @is_lit and arrival.is_shown
+pub live can_set_pots = not @is_lit and arrival.is_shown
 
 pub live has_unusable_link =
-  @can_set and address.setting_text is some(text) and link.parse(text, @layout) is none
+  @can_set_pots and address.setting_text is some(text) and link.parse(text, @setting) is none
 
 fn addressed_game() -> Game {
   claim result.firing.throws.is_empty() and result.is_lit == not result.is_commission()
@@ -47,9 +47,9 @@ fn addressed_game() -> Game {
 }
 
 pub fn set_pots(change: Change) {
-  if not @can_set { return }
+  if not @can_set_pots { return }
   @game.set_pots(change)
-  address.keep_setting(link.write(@layout))
+  address.keep_setting(link.write(@setting))
   if change is :put_all_back | :as_potter {
     hand.let_go()
     focus.move_to_main_button()

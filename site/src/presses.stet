@@ -9,9 +9,9 @@
 //   a bare click         is_stray_bare_click   the controls that light the kiln or throw salt
 //
 // A bare click has no pointer behind it, as a screen reader's may not, so the page lets it through.
-// During the wait for a kiln, two more guards hold back what's left. `play.can_set` keeps a bare
-// click or the end of a drag from changing the setting, and Next kiln is disabled, so that a bare
-// click can't skip a kiln.
+// During the wait for a kiln, two more guards hold back what's left. `play.can_set_pots` keeps a
+// bare click or the end of a drag from changing the setting, and Next kiln is disabled, so that a
+// bare click can't skip a kiln.
 import browser
 
 import ./arrival

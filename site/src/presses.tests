@@ -157,7 +157,7 @@ fn lift(tab: BrowserTab, pointer: Pointer) {
 }
 
 // test/late_presses.mjs has the presses that are over before the page can hear of them.
-test "a press that's held while a commission is being set leaves its setting alone" {
+test "a press that's held during the wait for a commission leaves its setting alone" {
   set_time_limit(5m)
   pointer = each(Pointer.finger, Pointer.mouse)
   tab = open_on(if pointer == :finger { "touch" } else { "mouse" }, kiln_7)

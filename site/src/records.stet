@@ -2,7 +2,7 @@
 // another.
 import storage
 
-import ./rules/best_scores { Earned, Records }
+import ./rules/best_scores { Earned, EarlierBests }
 import ./rules/fills
 import ./rules/game { Game }
 import ./rules/grading { Score }
@@ -14,7 +14,7 @@ var saved = read_saved()
 var unsaved = List<Record>()
 
 live other_tabs = storage.watch("", on.outside_change: @saved = read_saved())
-live earlier = storage.slot("records", Records())
+live earlier = storage.slot("records", EarlierBests())
 live all_records = @saved + @unsaved
 live all_scores = @all_records.filter_map(it => if it is :score(earned) { earned } else { none })
 live all_fills = @all_records.filter_map(it => if it is :fill(fill) { fill } else { none })

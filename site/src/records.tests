@@ -225,7 +225,7 @@ test "the player is told that a finished firing couldn't be saved, though they n
   expect tab.texts(role(:alert)) == ["Your score couldn’t be saved on this device."]
 }
 
-test "a firing that's left just before its air clears earns nothing while the next kiln is set" {
+test "a firing that's left just before its air clears earns nothing during the wait" {
   set_time_limit(120s)
   stayed = open_game(browser: "stayed")
   for _ in 0..3 { stayed.click("Throw salt") }

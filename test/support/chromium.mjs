@@ -55,7 +55,7 @@ function tabOf(send, origin, touch) {
 
     // Returns once the page has shown the kiln in its address, and takes presses.
     async untilShown() {
-      await tab.until(() => document.querySelector("#kiln") && !document.querySelector(".setting span"));
+      await tab.until(() => document.querySelector("#kiln") && !document.querySelector(".waiting span"));
       await tab.ask(() => new Promise(resolve => requestAnimationFrame(() => setTimeout(resolve, 50))));
     },
 

@@ -6,7 +6,7 @@ import ../rules/forecast { Forecast }
 import ../rules/geometry { Disc, Point }
 import ../rules/grading { Order }
 import ../rules/kiln { Kiln }
-import ../rules/layout { Layout }
+import ../rules/setting { Setting }
 import ./cloud
 import ./firebox
 import ./guides
@@ -34,7 +34,7 @@ pub fn Scene.paint(
   edit self,
   pen: Pen,
   firing: Firing,
-  layout: Layout,
+  setting: Setting,
   orders: [Order],
   grip: Grip?,
 ) {
@@ -49,7 +49,7 @@ pub fn Scene.paint(
     stage.glow(pen, stage.on_floor(pot.center), F64(pot.radius) * stage.scale * 1.6, "0 0 0", 1.0)
   }
 
-  for i, place in layout.places {
+  for i, place in setting.places {
     if shown[i] != place.home { guides.paint_home(pen, place.home) }
   }
 

@@ -18,14 +18,15 @@ claim every first: Earned {
   }
 }
 
-// Earlier versions of the page saved this. It's still read, and never written.
-pub type Records { pub readonly best: Map<Int, Score> = Map() }
+// Earlier versions of the page saved all the bests in this one text. It's still read, and never
+// written.
+pub type EarlierBests { pub readonly best: Map<Int, Score> = Map() }
 
-pub Records is Json
+pub EarlierBests is Json
 
-pub fn Records.new() -> Records { Records {} }
+pub fn EarlierBests.new() -> EarlierBests { EarlierBests {} }
 
-pub fn best_in(number: Int, scores: [Earned], earlier: Records) -> Score? {
+pub fn best_in(number: Int, scores: [Earned], earlier: EarlierBests) -> Score? {
   // No score that was earned in this kiln is higher.
   claim every earned in scores {
     if earned.kiln == number { result is some(best) and best >= earned.score }

@@ -6,16 +6,16 @@ import ./firing { Firing }
 import ./geometry { Point }
 import ./grading { Order, Score }
 import ./kiln { Kiln }
-import ./layout { Layout, Place }
 import ./link
 import ./par { Par }
 import ./scorecard
+import ./setting { Setting, Place }
 
 pub type Game {
   pub readonly kiln: Kiln,
   // Only a commission has this.
   pub readonly par: Par?,
-  pub readonly layout: Layout,
+  pub readonly setting: Setting,
   // Until the kiln is lit, this only swings the damper.
   pub readonly firing: Firing,
   // The throws of a commission's last try.
@@ -24,12 +24,12 @@ pub type Game {
   pub readonly is_open: Bool = false,
 }
   // The pots and the salt are this kiln's own.
-  claim @layout.places.map(place => place.home) == @kiln.pots.map(pot => pot.disc)
-  claim @firing.pots == @layout.places.map(place => place.disc)
+  claim @setting.places.map(place => place.home) == @kiln.pots.map(pot => pot.disc)
+  claim @firing.pots == @setting.places.map(place => place.disc)
   claim @firing.scoops == @kiln.plan.throws.size
   // A plain kiln is lit from the start, with no pot moved or turned.
   claim if @par is none {
-    @is_lit and every place in @layout.places { place.disc == place.home and place.turn == 0 }
+    @is_lit and every place in @setting.places { place.disc == place.home and place.turn == 0 }
   }
   // Par is never more than the kiln's salt.
   claim if @par is some(way) {
@@ -38,7 +38,7 @@ pub type Game {
   // No salt is thrown until the kiln is lit, and from then on no pot moves or turns.
   claim @is_lit or is_untouched(@firing)
   claim every method {
-    if old @is_lit { @is_lit and identical(@layout, old @layout) }
+    if old @is_lit { @is_lit and identical(@setting, old @setting) }
   }
   claim every method except [light] { @is_lit == old @is_lit }
   claim every method { identical(@par, old @par) }
@@ -72,13 +72,13 @@ spec fn is_spent(fired: Firing) -> Bool { is_done(fired) and fired.throws.size =
 pub fn Game.new(take kiln: Kiln, is_commission: Bool = false) -> Game {
   claim identical(result.kiln, kiln) and not result.is_open and result.firing.throws.is_empty()
   claim result.is_commission() == is_commission and result.is_lit == not is_commission
-  claim every place in result.layout.places { place.disc == place.home and place.turn == 0 }
+  claim every place in result.setting.places { place.disc == place.home and place.turn == 0 }
 
-  own = Layout(kiln.pots.map(pot => pot.disc))
+  own = Setting(kiln.pots.map(pot => pot.disc))
   Game {
     par: if is_commission { par.find(kiln) } else { none },
     firing: Firing(own.discs(), kiln.plan.throws.size),
-    layout: own,
+    setting: own,
     is_lit: not is_commission,
     kiln,
   }
@@ -87,13 +87,13 @@ pub fn Game.new(take kiln: Kiln, is_commission: Bool = false) -> Game {
 // Another try at the same kiln. A try in which nothing was thrown isn't worth remembering.
 pub fn Game.again(self) -> Game {
   claim identical(result.kiln, @kiln) and not result.is_open and result.firing.throws.is_empty()
-  claim identical(result.par, @par) and identical(result.layout, @layout)
+  claim identical(result.par, @par) and identical(result.setting, @setting)
   claim result.is_lit == (@par is none)
 
   is_remembered = @is_commission() and not @firing.throws.is_empty()
   Game {
     ..self,
-    firing: Firing(@layout.discs(), @firing.scoops),
+    firing: Firing(@setting.discs(), @firing.scoops),
     last_throws: if is_remembered { @firing.throws } else { @last_throws },
     is_lit: not @is_commission(),
     is_open: false,
@@ -114,20 +114,20 @@ pub type Change =
 pub fn Game.set_pots(edit self, change: Change) {
   require if change is :put_down(index, _) { 0 <= index < @kiln.pots.size }
   claim if change is :put_down(index, at) {
-    every i, was in old @layout.places {
-      is_put_down = i == index and not @is_lit and (old @layout).refusal(index, at) is none
-      @layout.places[i] == if is_put_down { Place { ..was, disc: was.landing(at) } } else { was }
+    every i, was in old @setting.places {
+      is_put_down = i == index and not @is_lit and (old @setting).refusal(index, at) is none
+      @setting.places[i] == if is_put_down { Place { ..was, disc: was.landing(at) } } else { was }
     }
   }
 
   claim if change is :put_all_back {
-    @is_lit or every place in @layout.places { place.disc == place.home and place.turn == 0 }
+    @is_lit or every place in @setting.places { place.disc == place.home and place.turn == 0 }
   }
 
   claim if change is :as_potter { @is_lit or @potters_throws() is not none }
   claim if change is :by_link(text) {
-    if not @is_lit and link.parse(text, old @layout) is some(linked) {
-      @layout == linked
+    if not @is_lit and link.parse(text, old @setting) is some(linked) {
+      @setting == linked
     } else {
       identical(self, old self)
     }
@@ -135,21 +135,21 @@ pub fn Game.set_pots(edit self, change: Change) {
 
   if @is_lit { return }
   match change {
-    :put_down(index, at) => @layout.put_down(index, at)
-    :turn(index, strips) => @layout.turn(index, strips)
-    :put_all_back => @layout.put_back(List.filled(@kiln.pots.size, 0))
-    :as_potter => @layout.put_back(@par?.turns else panic("only a commission is ever unlit"))
-    :by_link(text) => @layout = link.parse(text, @layout) else return
+    :put_down(index, at) => @setting.put_down(index, at)
+    :turn(index, strips) => @setting.turn(index, strips)
+    :put_all_back => @setting.put_back(List.filled(@kiln.pots.size, 0))
+    :as_potter => @setting.put_back(@par?.turns else panic("only a commission is ever unlit"))
+    :by_link(text) => @setting = link.parse(text, @setting) else return
   }
 
   // The draft goes round the pots as they now stand, and the damper swings on.
-  @firing = Firing(@layout.discs(), @firing.scoops, tick: @firing.tick)
+  @firing = Firing(@setting.discs(), @firing.scoops, tick: @firing.tick)
 }
 
 // It's none while the pots aren't set as the potter sets them.
 pub fn Game.potters_throws(self) -> List<Int>? {
   claim if @par is some(way) {
-    is_potters = every i, place in @layout.places {
+    is_potters = every i, place in @setting.places {
       place.disc == place.home and place.turn == way.turns[i]
     }
 
@@ -157,16 +157,16 @@ pub fn Game.potters_throws(self) -> List<Int>? {
   }
 
   way = @par else return @kiln.plan.throws
-  if @layout.is_unmoved_with(way.turns) { way.throws } else { none }
+  if @setting.is_unmoved_with(way.turns) { way.throws } else { none }
 }
 
 // Fixes the setting, and starts the swing from its beginning.
 pub fn Game.light(edit self) {
-  claim @is_lit and identical(@layout, old @layout)
+  claim @is_lit and identical(@setting, old @setting)
   claim if old @is_lit { identical(self, old self) } else { @firing.tick == 0 }
 
   if @is_lit { return }
-  @firing = Firing(@layout.discs(), @firing.scoops)
+  @firing = Firing(@setting.discs(), @firing.scoops)
   @is_lit = true
 }
 
@@ -223,14 +223,14 @@ pub fn Game.open(edit self) -> Bool {
 
 // Each pot's order, as the pot is now turned.
 pub fn Game.orders(self) -> List<Order> {
-  List.filled_by(@kiln.pots.size, i => @kiln.plan.orders[i].turned(@layout.places[i].turn))
+  List.filled_by(@kiln.pots.size, i => @kiln.plan.orders[i].turned(@setting.places[i].turn))
 }
 
 pub fn Game.scores(self) -> List<Score> {
   // Each pot is judged by its own order, which turns with it, and its own coat.
   claim result.size == @kiln.pots.size
   claim every i in 0..result.size {
-    first_strip = (@kiln.plan.orders[i].first_strip + @layout.places[i].turn) % 30
+    first_strip = (@kiln.plan.orders[i].first_strip + @setting.places[i].turn) % 30
     result[i] == max(0, scorecard.total(first_strip, @firing.coats[i], 30))
   }
 

@@ -28,7 +28,7 @@ table size_of(number: KilnNumber) -> (PotCount, Int) {
   else  => (7, 6)
 }
 
-// Sets the pots again and again, until the potter can make every one Good or better.
+// Draws new pots again and again, until the potter can make every one Good or better.
 pub fn Kiln.new(number: KilnNumber) -> Kiln {
   claim result.number == number
 

@@ -1,7 +1,7 @@
 // A commission's setting as it's written in the address, such as "1_0_0_29.2_0_-400_0".
 import ./coat { Strip }
 import ./geometry { Coordinate, Disc, Point }
-import ./layout { Layout, Place }
+import ./setting { Setting, Place }
 
 // `pot` counts from 1, and the distances are from that pot's own place.
 data Entry { pot: Int, right: Int, forward: Int, turn: Strip }
@@ -41,14 +41,14 @@ fn Entry.place_from(self, home: Disc) -> Place? {
 
 fn is_changed(place: Place) -> Bool { place.is_moved() or place.turn != 0 }
 
-fn entries_for(layout: Layout) -> List<Entry> {
+fn entries_for(setting: Setting) -> List<Entry> {
   claim every entry in result {
-    1 <= entry.pot <= layout.places.size
-      and is_changed(layout.places[entry.pot - 1])
-      and entry == entry_for(entry.pot - 1, layout.places[entry.pot - 1])
+    1 <= entry.pot <= setting.places.size
+      and is_changed(setting.places[entry.pot - 1])
+      and entry == entry_for(entry.pot - 1, setting.places[entry.pot - 1])
   }
 
-  claim every i, place in layout.places {
+  claim every i, place in setting.places {
     if is_changed(place) {
       any entry in result { entry.pot == i + 1 }
     }
@@ -59,7 +59,7 @@ fn entries_for(layout: Layout) -> List<Entry> {
   }
 
   var entries = List<Entry>()
-  for i, place in layout.places {
+  for i, place in setting.places {
     if is_changed(place) { entries.push(entry_for(i, place)) }
   }
 
@@ -88,21 +88,21 @@ fn place_of(entries: [Entry], pot: Int, home: Disc) -> Place? {
   entry.place_from(home)
 }
 
-// Whether the layout has the same pots as `current`, each where the entries put it.
-spec fn is_set_by(entries: [Entry], layout: Layout, current: Layout) -> Bool {
-  layout.places.size == current.places.size and every i, place in current.places {
-    place_of(entries, i + 1, place.home) == layout.places[i]
+// Whether the setting has the same pots as `current`, each where the entries put it.
+spec fn is_set_by(entries: [Entry], setting: Setting, current: Setting) -> Bool {
+  setting.places.size == current.places.size and every i, place in current.places {
+    place_of(entries, i + 1, place.home) == setting.places[i]
   }
 }
 
-fn apply(entries: [Entry], current: Layout) -> Layout? {
+fn apply(entries: [Entry], current: Setting) -> Setting? {
   spec names_pots_once = every i, entry in entries {
     1 <= entry.pot <= current.places.size and every j in 0..i { entries[j].pot != entry.pot }
   }
 
-  claim if result is some(layout) { names_pots_once and is_set_by(entries, layout, current) }
-  claim every layout: Layout {
-    if names_pots_once and is_set_by(entries, layout, current) { result == layout }
+  claim if result is some(setting) { names_pots_once and is_set_by(entries, setting, current) }
+  claim every setting: Setting {
+    if names_pots_once and is_set_by(entries, setting, current) { result == setting }
   }
 
   for i, entry in entries {
@@ -113,33 +113,33 @@ fn apply(entries: [Entry], current: Layout) -> Layout? {
   var places = List<Place>()
   for i, place in current.places { places.push(try place_of(entries, i + 1, place.home)) }
 
-  prove every layout: Layout {
-    if is_set_by(entries, layout, current) { layout.places == places }
+  prove every setting: Setting {
+    if is_set_by(entries, setting, current) { setting.places == places }
   }
 
   current.with_places(places)
 }
 
 // It's none if no pot is moved or turned.
-pub fn write(layout: Layout) -> Text? {
+pub fn write(setting: Setting) -> Text? {
   claim (result is none)
-    == every place in layout.places { place.disc == place.home and place.turn == 0 }
+    == every place in setting.places { place.disc == place.home and place.turn == 0 }
 
-  entries = entries_for(layout)
+  entries = entries_for(setting)
   if entries.is_empty() { none } else { text_of(entries) }
 }
 
 // The same pots, set as the text says. It's none unless all of the text can be used.
-pub fn parse(text: Str, current: Layout) -> Layout? { apply(try parse_entries(text), current) }
+pub fn parse(text: Str, current: Setting) -> Setting? { apply(try parse_entries(text), current) }
 
 // A link gives exactly the setting that it was written for, however the same pots stood before.
-pub proof fn reads_back(layout: Layout, current: Layout) {
-  require layout.places.map(place => place.home) == current.places.map(place => place.home)
-  claim if write(layout) is some(text) { parse(text, current) == layout }
+pub proof fn reads_back(setting: Setting, current: Setting) {
+  require setting.places.map(place => place.home) == current.places.map(place => place.home)
+  claim if write(setting) is some(text) { parse(text, current) == setting }
 
-  entries = entries_for(layout)
+  entries = entries_for(setting)
   if entries.size > 0 { entries_read_back(entries) }
-  entries_give_layout(layout, current)
+  entries_give_setting(setting, current)
 }
 
 proof fn entry_reads_back(entry: Entry) {
@@ -166,9 +166,9 @@ proof fn entries_read_back(entries: [Entry]) {
   }
 }
 
-proof fn entries_give_layout(layout: Layout, current: Layout) {
-  require layout.places.map(place => place.home) == current.places.map(place => place.home)
-  claim apply(entries_for(layout), current) == layout
+proof fn entries_give_setting(setting: Setting, current: Setting) {
+  require setting.places.map(place => place.home) == current.places.map(place => place.home)
+  claim apply(entries_for(setting), current) == setting
 
-  prove is_set_by(entries_for(layout), layout, current)
+  prove is_set_by(entries_for(setting), setting, current)
 }

@@ -6,26 +6,26 @@ const homes: List<Disc> = [
   Disc { center: Point { x: -2070, y: 3134 }, radius: 681 },
 ]
 
-fn own() -> Layout { Layout(homes) }
+fn own() -> Setting { Setting(homes) }
 
 // How far right and forward each pot is, and its turn.
 fn offsets(text: Str) -> List<(Int, Int, Int)>? {
-  layout = try parse(text, own())
-  layout.places.map(place => {
+  setting = try parse(text, own())
+  setting.places.map(place => {
     (at, home) = (place.disc.center, place.home.center)
     (Int(at.x - home.x), Int(at.y - home.y), Int(place.turn))
   })
 }
 
 test "a link has an entry for each pot that's moved or turned, in the list's order" {
-  var layout = own()
-  expect write(layout) is none
-  layout.put_down(2, Point { x: 441 + 2500, y: 999 })
-  expect write(layout) == "3_2500_0_0"
-  layout.put_down(1, Point { x: -1539 - 37, y: -2225 - 412 })
-  layout.turn(2, 2)
-  layout.turn(0, -1)
-  expect write(layout) == "1_0_0_29.2_-37_-412_0.3_2500_0_2"
+  var setting = own()
+  expect write(setting) is none
+  setting.put_down(2, Point { x: 441 + 2500, y: 999 })
+  expect write(setting) == "3_2500_0_0"
+  setting.put_down(1, Point { x: -1539 - 37, y: -2225 - 412 })
+  setting.turn(2, 2)
+  setting.turn(0, -1)
+  expect write(setting) == "1_0_0_29.2_-37_-412_0.3_2500_0_2"
 }
 
 test "entries are read in any order" {
@@ -89,14 +89,14 @@ test "a link can't move three pots, or leave one too near anything" {
 }
 
 test "however the pots are set, their link gives that setting" (tries: List<(u8, i16, i16, i8)>) {
-  var layout = own()
+  var setting = own()
   for (pick, x, y, strips) in tries {
-    before = copy layout
-    layout.put_down(pick % 4, Point { x: x % 5001, y: y % 5001 })
-    layout.turn(pick / 4 % 4, strips)
-    match write(layout) {
-      some(text) => expect parse(text, own()) == layout and parse(text, before) == layout
-      none => expect layout == own()
+    before = copy setting
+    setting.put_down(pick % 4, Point { x: x % 5001, y: y % 5001 })
+    setting.turn(pick / 4 % 4, strips)
+    match write(setting) {
+      some(text) => expect parse(text, own()) == setting and parse(text, before) == setting
+      none => expect setting == own()
     }
   }
 }

@@ -4,7 +4,7 @@ import random { Rng }
 
 import ./clearance
 import ./geometry { Disc, Point }
-import ./layout
+import ./setting
 import ./vapor
 
 pub type Form = bottle | jar | vase | gourd | crock | urn | flask
@@ -51,5 +51,5 @@ fn scatter(edit rng: Rng, count: PotCount) -> List<Disc> {
 // Allowing it would change the pots of some kilns, which links and records name only by their
 // numbers.
 fn fits(disc: Disc, others: [Disc]) -> Bool {
-  layout.obstacle(disc, others) is none and layout.wall_room(disc) != 0
+  setting.obstacle(disc, others) is none and setting.wall_room(disc) != 0
 }

@@ -30,7 +30,7 @@ test "no vapor starts out inside a pot" (seed: Int) {
   }
 }
 
-test "however the pots are set, vapor stays inside the wall" (
+test "wherever a kiln's own places fall, vapor stays inside the wall" (
   seed: Int,
   count: PotCount,
   number: WispNumber,

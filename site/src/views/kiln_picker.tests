@@ -55,7 +55,7 @@ test "the pots are graded even if the records are damaged and can't be saved" {
   expect tab.count(css(".grade")) == 4
 }
 
-test "a click that comes while the next kiln is being set throws none of its salt" {
+test "a click that comes during the wait for the next kiln throws none of its salt" {
   tab = open_game()
   tab.click("Kiln after")
   tab.click(css("#kiln"))
@@ -87,7 +87,7 @@ test "however a kiln is reached, every kind of press counts only once it has bee
   }
 }
 
-test "the page says which kiln it's setting before it shows it, and space meanwhile throws nothing" {
+test "the page says which kiln is coming before it shows it, and space meanwhile throws nothing" {
   set_time_limit(120s)
   tab = open_game("/?kiln=7")
   tab.click("Kiln after")
@@ -185,7 +185,7 @@ test "the switch leads to a kiln's commission and back, and other moves stay amo
   }
 }
 
-test "a press that comes while the next commission is being set lights neither kiln" {
+test "a press that comes during the wait for the next commission lights neither kiln" {
   set_time_limit(120s)
   tab = open_commission()
   tab.click("Kiln after")

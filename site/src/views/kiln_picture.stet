@@ -23,7 +23,7 @@ fn animate(canvas: HTMLCanvasElement) {
   var scene = Scene(play.current)
   loop {
     fit_to_screen(canvas)
-    scene.paint(pen, play.firing, play.layout, play.orders, grip())
+    scene.paint(pen, play.firing, play.setting, play.orders, grip())
     _ = await Window.next_frame()
   }
 }

@@ -120,7 +120,7 @@ pub view PotHandles() {
     // The browser's menu would take the pointer away without a word.
     on.contextmenu={if @drag is not none { event.prevent_default() }}
   >
-    for i, place in play.layout.places key i {
+    for i, place in play.setting.places key i {
       is_chosen = i == hand.chosen
       disc = if is_chosen { Disc { ..place.disc, center: hand.position() } } else { place.disc }
       belly = stage.in_air(disc.center)

@@ -8,7 +8,7 @@ import ../play
 import ../presses
 import ../rules/coat { Strip, strip_count }
 import ../rules/geometry { Point }
-import ../rules/layout { Place, Refusal }
+import ../rules/setting { Place, Refusal }
 
 fn name_of(index: Int) -> Text { play.current.pots[index].name() }
 
@@ -66,7 +66,7 @@ pub view SettingControls() {
       role="status"
       class.danger={(hand.would_be_refused else hand.refusal) is not none}
     >
-      {remark_on(play.layout.places[hand.chosen])}
+      {remark_on(play.setting.places[hand.chosen])}
     </p>
     <div class="turning">
       <TurnButton strips={-1}/>

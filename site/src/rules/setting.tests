@@ -18,16 +18,16 @@ const jar = 1
 const urn = 2
 const bottle = 3
 
-fn own() -> Layout { Layout(homes) }
+fn own() -> Setting { Setting(homes) }
 
 // Carries a pot from where it stands, and puts it down. Negative numbers go left, and back.
-fn carry(edit layout: Layout, index: Int, right: Int, front: Int) -> Refusal? {
-  before = copy layout
+fn carry(edit setting: Setting, index: Int, right: Int, front: Int) -> Refusal? {
+  before = copy setting
   from = before.places[index].disc.center
   to = Point { x: from.x + right, y: from.y + front }
-  refusal = layout.refusal(index, to)
-  layout.put_down(index, to)
-  expect (layout == before)
+  refusal = setting.refusal(index, to)
+  setting.put_down(index, to)
+  expect (setting == before)
     == (refusal is not none or before.places[index].landing(to).center == from)
   refusal
 }
@@ -46,14 +46,14 @@ test "a pot goes as far as the wall, the flue, the firebox and the other pots al
     (gourd, 0, 800, :flue),
   ]
   for (index, right, front, expected) in cases {
-    var layout = own()
-    expect carry(edit layout, index, right, front) == expected
-    expect layout.places[index].is_moved() == (expected is none)
+    var setting = own()
+    expect carry(edit setting, index, right, front) == expected
+    expect setting.places[index].is_moved() == (expected is none)
   }
 }
 
 test "a gap that's just the least is enough" {
-  layout = own()
+  setting = own()
   edges: List<(Coordinate, Coordinate, Coordinate, Refusal)> = [
     (0, -(5000 - 520 - 599), -1, :wall),
     (0, -1700 + 400 + 450 + 599, -1, :flue),
@@ -61,45 +61,45 @@ test "a gap that's just the least is enough" {
     (1507, -2419 + 688 + 700 + 599, -1, :pot(gourd)),
   ]
   for (x, y, nearer, refusal) in edges {
-    expect layout.refusal(urn, Point { x, y }) is none
-    expect layout.refusal(urn, Point { x, y: y + nearer }) == refusal
+    expect setting.refusal(urn, Point { x, y }) is none
+    expect setting.refusal(urn, Point { x, y: y + nearer }) == refusal
   }
 }
 
 test "a third pot can be turned, but not moved until another has gone back" {
-  var layout = own()
-  expect carry(edit layout, jar, 0, -400) is none and carry(edit layout, urn, 500, 0) is none
-  expect carry(edit layout, gourd, 500, 0) == :two_are_moved
-  expect carry(edit layout, gourd, 200, 0) is none
-  layout.turn(gourd, -1)
-  expect layout.places[gourd].turn == 29
-  expect carry(edit layout, jar, 0, -100) is none
-  expect carry(edit layout, urn, -299, 0) is none and layout.places[urn].is_moved()
-  expect carry(edit layout, urn, -1, 0) is none and layout.places[urn].disc == homes[urn]
-  expect carry(edit layout, gourd, 500, 0) is none
-  layout.put_back([0, 0, 0, 0])
-  expect layout == own()
+  var setting = own()
+  expect carry(edit setting, jar, 0, -400) is none and carry(edit setting, urn, 500, 0) is none
+  expect carry(edit setting, gourd, 500, 0) == :two_are_moved
+  expect carry(edit setting, gourd, 200, 0) is none
+  setting.turn(gourd, -1)
+  expect setting.places[gourd].turn == 29
+  expect carry(edit setting, jar, 0, -100) is none
+  expect carry(edit setting, urn, -299, 0) is none and setting.places[urn].is_moved()
+  expect carry(edit setting, urn, -1, 0) is none and setting.places[urn].disc == homes[urn]
+  expect carry(edit setting, gourd, 500, 0) is none
+  setting.put_back([0, 0, 0, 0])
+  expect setting == own()
 }
 
 test "a pot can't go back to its own place while another is in the way, but all can go back" {
-  var layout = own()
-  expect carry(edit layout, urn, 2500, 0) is none
+  var setting = own()
+  expect carry(edit setting, urn, 2500, 0) is none
 
   // The urn would fit 200 to the right of its own place, but it wouldn't stay there.
-  expect carry(edit layout, bottle, 611, -2135) is none
-  expect carry(edit layout, urn, -2300, 0) == :pot(bottle)
-  expect carry(edit layout, urn, -2299, 0) is none
-  layout.put_back([0, 0, 0, 0])
-  expect layout == own()
+  expect carry(edit setting, bottle, 611, -2135) is none
+  expect carry(edit setting, urn, -2300, 0) == :pot(bottle)
+  expect carry(edit setting, urn, -2299, 0) is none
+  setting.put_back([0, 0, 0, 0])
+  expect setting == own()
 }
 
 test "whatever is tried, the gaps can be measured, and at most two pots are away" (
   tries: List<(u8, i16, i16)>,
 ) {
-  var layout = own()
+  var setting = own()
   for (pick, x, y) in tries {
-    layout.put_down(pick % 4, Point { x: x % 5001, y: y % 5001 })
-    discs = layout.discs()
+    setting.put_down(pick % 4, Point { x: x % 5001, y: y % 5001 })
+    discs = setting.discs()
     expect [gourd, jar, urn, bottle].count(i => discs[i] != homes[i]) <= 2
     for i, disc in discs {
       expect 5000.0 - vector.of(disc.center).length() - F64(disc.radius) >= 520.0
@@ -118,13 +118,13 @@ test "vapor stays inside the wall, even with two pots moved as near to it as the
   number: WispNumber,
   thrown_at: u16,
 ) {
-  var layout = own()
+  var setting = own()
   for (pot, angle) in [(jar, degrees.0), (urn, degrees.1)] {
     furthest = F64(5000 - 521 - homes[pot].radius)
-    layout.put_down(pot, vector.toward(F64(angle).to_radians()).times(furthest).nearest_point())
+    setting.put_down(pot, vector.toward(F64(angle).to_radians()).times(furthest).nearest_point())
   }
 
-  pots = layout.discs()
+  pots = setting.discs()
   var wisp = Wisp(number), coats = List.filled(4, coat.bare_coat())
   while wisp.is_airborne() {
     _ = wisp.drift(Int(thrown_at) + wisp.age, pots, edit coats)

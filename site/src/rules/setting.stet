@@ -37,7 +37,7 @@ pub fn Place.landing(self, at: Point) -> Disc {
 
 pub type Refusal = two_are_moved | wall | flue | firebox | pot(index: Int)
 
-pub type Layout { pub readonly places: List<Place> }
+pub type Setting { pub readonly places: List<Place> }
   // However the player sets a kiln, every pot stands clear and at most two are moved.
   claim clearance.all_stand_clear(@places.map(place => place.disc))
   claim @places.count(place => place.is_moved()) <= 2
@@ -49,22 +49,22 @@ pub type Layout { pub readonly places: List<Place> }
   }
 
 // The kiln's own setting.
-pub fn Layout.new(homes: [Disc]) -> Layout {
+pub fn Setting.new(homes: [Disc]) -> Setting {
   proved require clearance.all_stand_clear(homes)
   claim result.places == homes.map(home => Place { home, disc: home, turn: 0 })
 
-  Layout { places: homes.map(home => Place { home, disc: home }) }
+  Setting { places: homes.map(home => Place { home, disc: home }) }
 }
 
 // The same pots, all set at once, so that one may stand where another has left. It's none if that
 // breaks a rule of setting.
-pub fn Layout.with_places(self, take places: List<Place>) -> Layout? {
+pub fn Setting.with_places(self, take places: List<Place>) -> Setting? {
   proved require places.map(place => place.home) == @places.map(place => place.home)
   proved require every place in places { place.disc.radius == place.home.radius }
   claim (result is not none)
     == (clearance.all_stand_clear(places.map(place => place.disc))
       and places.count(place => place.is_moved()) <= 2)
-  claim if result is some(layout) { layout.places == places }
+  claim if result is some(setting) { setting.places == places }
 
   if places.count(place => place.is_moved()) > most_moved { return none }
   discs = places.map(place => place.disc)
@@ -72,17 +72,17 @@ pub fn Layout.with_places(self, take places: List<Place>) -> Layout? {
     if obstacle(disc, discs, own_index: i) is not none { return none }
   }
 
-  Layout { places }
+  Setting { places }
 }
 
-pub fn Layout.discs(self) -> List<Disc> {
+pub fn Setting.discs(self) -> List<Disc> {
   claim result == @places.map(place => place.disc) and vapor.has_room(result)
 
   @places.map(place => place.disc)
 }
 
 // Why a pot can't be put down at this point, or none if it can.
-pub fn Layout.refusal(self, index: Int, at: Point) -> Refusal? {
+pub fn Setting.refusal(self, index: Int, at: Point) -> Refusal? {
   require 0 <= index < @places.size
   spec landed = @places[index].landing(at)
   spec is_third = landed != @places[index].home
@@ -132,7 +132,7 @@ pub fn wall_room(disc: Disc) -> Int {
 }
 
 // If the move is refused, the pot stays where it was.
-pub fn Layout.put_down(edit self, index: Int, at: Point) {
+pub fn Setting.put_down(edit self, index: Int, at: Point) {
   require 0 <= index < @places.size
   claim @places.size == old @places.size
   claim every i, was in old @places {
@@ -144,7 +144,7 @@ pub fn Layout.put_down(edit self, index: Int, at: Point) {
 }
 
 // A negative number of strips turns it anticlockwise.
-pub fn Layout.turn(edit self, index: Int, strips: Int) {
+pub fn Setting.turn(edit self, index: Int, strips: Int) {
   require 0 <= index < @places.size
   claim @places.size == old @places.size
   claim every i, was in old @places {
@@ -156,7 +156,7 @@ pub fn Layout.turn(edit self, index: Int, strips: Int) {
 }
 
 // Puts every pot in its own place, turned by this much.
-pub fn Layout.put_back(edit self, turns: [Strip]) {
+pub fn Setting.put_back(edit self, turns: [Strip]) {
   require turns.size == @places.size
   claim @is_unmoved_with(turns)
 
@@ -166,6 +166,6 @@ pub fn Layout.put_back(edit self, turns: [Strip]) {
   }
 }
 
-pub fn Layout.is_unmoved_with(self, turns: [Strip]) -> Bool {
+pub fn Setting.is_unmoved_with(self, turns: [Strip]) -> Bool {
   @places.map(place => place.turn) == turns and not @places.any(place => place.is_moved())
 }
