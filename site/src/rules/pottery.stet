@@ -35,6 +35,8 @@ fn scatter(edit rng: Rng, count: PotCount) -> List<Disc> {
 
   var discs = List<Disc>(), tries = 0
   while discs.size < count {
+    invariant clearance.all_stand_clear(discs)
+
     center = Point { x: rng.between(-4000, 4000), y: rng.between(-4000, 4000) }
     disc = Disc { center, radius: rng.between(560, 700) }
     if fits(disc, discs) { discs.push(disc) }
@@ -51,5 +53,10 @@ fn scatter(edit rng: Rng, count: PotCount) -> List<Disc> {
 // Allowing it would change the pots of some kilns, which links and records name only by their
 // numbers.
 fn fits(disc: Disc, others: [Disc]) -> Bool {
+  claim if result {
+    clearance.is_clear_of_kiln(disc)
+      and every other in others { clearance.is_clear_of(disc, other) }
+  }
+
   setting.obstacle(disc, others) is none and setting.wall_room(disc) != 0
 }

@@ -35,3 +35,6 @@ pub fn parse(key: Str, text: Str) -> Record? {
 
   if record.key() == key { record } else { none }
 }
+
+// What's saved reads back as itself, so no two records can share both a key and a text.
+pub proof fn reads_back(record: Record) { claim parse(record.key(), record.text()) == record }
