@@ -4,7 +4,7 @@ import test_tabs { BrowserTab, css, wait }
 
 import ./helpers {
   at_home, best_shown, fire, move, open_commission, open_game, remark, scoops_left, scores_shown,
-  setting, throw_at, wait_for_clear_air, wait_for_kiln,
+  scroll_by, scroll_top, setting, shows_notice, throw_at, wait_for_clear_air, wait_for_kiln,
 }
 
 with test_tabs
@@ -199,12 +199,11 @@ test "the address waits for a pot to be put down, and then changes without inter
   throw_at(tab, [150])
   tab.press("r")
   for _ in 0..4 { tab.press_in("Lift the amber jar", "up") }
-  tab.scroll_by(css("main"), 0.0, 60.0)
-  wait(500ms)
-  top = tab.bounding_box(css("html")).y
-  expect top < 0.0 and tab.address() == commission
+  scroll_by(tab, 60.0)
+  top = scroll_top(tab)
+  expect top > 0.0 and tab.address() == commission
   sim.always(
-    () => tab.count(css(".waiting span")) == 0,
+    () => not shows_notice(tab),
     () => {
       tab.press("enter")
       wait(1s)
@@ -212,7 +211,7 @@ test "the address waits for a pot to be put down, and then changes without inter
   )
   expect tab.address() == "{commission}&set=2_0_-400_0" and tab.is_focused("Lift the amber jar")
   expect tab.is_checked("Show when the potter throws") and tab.count(css(".last-try")) == 1
-  expect tab.bounding_box(css("html")).y == top
+  expect scroll_top(tab) == top
 }
 
 // A test can't jump two steps of history, so a fragment puts two settings of a kiln side by side.

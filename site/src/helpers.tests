@@ -2,9 +2,16 @@ import test_tabs { BrowserTab, css, open_blank_tab, wait }
 
 pub fn scoops_left(tab: BrowserTab) -> Text { tab.texts(css("#scoops"))[0] }
 
-// With few frames a second, a whole firing is quick to play.
-pub fn open_game(address: Str = "/", browser: Str = "tab") -> BrowserTab {
+pub type Pointer = mouse | finger
+
+// With few frames a second, a whole firing is quick to play. A finger gets a touch screen.
+pub fn open_game(
+  address: Str = "/",
+  browser: Str = "tab",
+  pointer: Pointer = :mouse,
+) -> BrowserTab {
   tab = open_blank_tab(browser: browser)
+  if pointer == :finger { tab.add_touch_screen() }
   tab.set_frame_rate(4)
   tab.visit(address)
   tab
@@ -12,14 +19,6 @@ pub fn open_game(address: Str = "/", browser: Str = "tab") -> BrowserTab {
 
 pub fn open_commission(number: Int = 1, browser: Str = "tab") -> BrowserTab {
   open_game("/?kiln={number}&commission=1", browser: browser)
-}
-
-pub fn open_on(screen: Str, address: Str) -> BrowserTab {
-  tab = open_blank_tab()
-  if screen == "touch" { tab.add_touch_screen() }
-  tab.set_frame_rate(4)
-  tab.visit(address)
-  tab
 }
 
 pub fn best_shown(tab: BrowserTab) -> Text { tab.texts(css("#kiln-name small"))[0] }
@@ -90,8 +89,41 @@ pub fn throw_after(tab: BrowserTab, time: Duration) {
   tab.click("Throw salt")
 }
 
+// These throws earn 81 in kiln 1. Two scoops go left, where they overload the moss bottle, and one
+// goes up the middle.
+pub fn throw_unevenly(tab: BrowserTab, scoops: Int = 3) {
+  for time in [2.5s, 0.5s, 4s][..scoops] { throw_after(tab, time) }
+}
+
+// This and the next wait for the kiln to open by itself.
+pub fn fire_unevenly(tab: BrowserTab) {
+  throw_unevenly(tab)
+  wait(8s)
+}
+
+// At the start of a firing, this earns 21 in kiln 1 and 28 in kiln 2.
+pub fn fire_at_once(tab: BrowserTab) {
+  for _ in 0..3 { tab.click("Throw salt") }
+  wait(8s)
+}
+
+pub fn scroll_top(tab: BrowserTab) -> F64 { 0.0 - tab.bounding_box(css("html")).y }
+
+pub fn scroll_by(tab: BrowserTab, distance: F64) {
+  tab.scroll_by(css("main"), 0.0, distance)
+  wait(500ms)
+}
+
+// Scrolls far enough that the header starts to leave the window.
+pub fn scroll_down(tab: BrowserTab) {
+  scroll_by(tab, 300.0)
+  expect tab.bounding_box(css("header")).y < 0.0
+}
+
+pub fn shows_notice(tab: BrowserTab) -> Bool { tab.count(css(".waiting span")) > 0 }
+
 // Returns just after the kiln in the address is shown, before its first tick.
 pub fn wait_for_kiln(tab: BrowserTab) {
-  expect test_tabs.becomes_true(1s, () => tab.count(css(".waiting span")) == 0)
+  expect test_tabs.becomes_true(1s, () => not shows_notice(tab))
   wait(1ms)
 }

@@ -2,8 +2,8 @@
 import test_tabs { BrowserTab, css, wait }
 
 import ./helpers {
-  best_shown, fire, open_commission, open_game, open_on, remark, scoops_left, scores_shown,
-  throw_at, wait_for_clear_air, wait_for_kiln,
+  Pointer, best_shown, fire, open_commission, open_game, remark, scoops_left, scores_shown,
+  scroll_by, scroll_top, throw_at, wait_for_clear_air, wait_for_kiln,
 }
 
 with test_tabs
@@ -47,8 +47,6 @@ test "two quick clicks on a control that stays put count as two" {
   expect tab.address() == "/?kiln=1&commission=1"
 }
 
-type Pointer = mouse | finger
-
 // Presses a control twice, at a share of its width. A finger may slip before it's lifted again.
 fn press_twice(tab: BrowserTab, pointer: Pointer, control: Str, across: F64, slip: F64 = 0.0) {
   wait(1s)
@@ -62,10 +60,10 @@ fn press_twice(tab: BrowserTab, pointer: Pointer, control: Str, across: F64, sli
   }
 
   for slipped in [0.0, slip] {
-    top = tab.bounding_box(css("html")).y
-    tab.finger_down(css("html"), box.x + x, box.y + y - top)
+    top = scroll_top(tab)
+    tab.finger_down(css("html"), box.x + x, box.y + y + top)
     if slipped > 0.0 {
-      tab.finger_move(css("html"), box.x + x + slipped, box.y + y - top)
+      tab.finger_move(css("html"), box.x + x + slipped, box.y + y + top)
     }
 
     tab.finger_up()
@@ -106,8 +104,7 @@ test "nor does it choose or move a pot that comes up as the page goes back to it
   tab.resize(400, 480)
   bottle = tab.bounding_box("Lift the moss bottle")
   tab.press("space")
-  tab.scroll_by(css("main"), 0.0, 1000.0)
-  wait(500ms)
+  scroll_by(tab, 1000.0)
   button = tab.bounding_box("Start over")
   expect bottle.y < button.y + button.height / 2.0 < bottle.y + bottle.height
   across = (bottle.x + bottle.width / 2.0 - button.x) / button.width
@@ -159,8 +156,8 @@ fn lift(tab: BrowserTab, pointer: Pointer) {
 // test/late_presses.mjs has the presses that are over before the page can hear of them.
 test "a press that's held during the wait for a commission leaves its setting alone" {
   set_time_limit(5m)
-  pointer = each(Pointer.finger, Pointer.mouse)
-  tab = open_on(if pointer == :finger { "touch" } else { "mouse" }, kiln_7)
+  pointer = each(Pointer.all)
+  tab = open_game(kiln_7, pointer: pointer)
   if pointer == :finger { tab.resize(390, 664) }
   for control in ["Put all back", "Set it as the potter does"] {
     tab.click("Kiln after")

@@ -1,24 +1,18 @@
 import test_tabs { BrowserTab, TabStorageArea, css, role, wait }
 
 import ./helpers {
-  best_shown, fire, open_commission, open_game, scoops_left, throw_after, throw_at,
-  wait_for_clear_air, wait_for_kiln,
+  best_shown, fire, fire_at_once, fire_unevenly, open_commission, open_game, scoops_left,
+  throw_after, throw_at, throw_unevenly, wait_for_clear_air, wait_for_kiln,
 }
 
 with test_tabs
-
-// These throws earn 81 in kiln 1.
-fn throw_unevenly(tab: BrowserTab) {
-  for time in [2.5s, 0.5s, 4s] { throw_after(tab, time) }
-}
 
 test "a score replaces only a lower one, and only in its own kiln" {
   set_time_limit(120s)
   (was, expected) = each((80, 81), (82, 82))
   tab = open_game()
   tab.store(:local, "records", "\{\"best\":[[1,{was}],[2,5]]}")
-  throw_unevenly(tab)
-  wait(8s)
+  fire_unevenly(tab)
   expect tab.texts(css("h2")) == ["A good firing: 81 out of 100"]
   expect first_two_bests(tab) == ["Best {expected}", "Best 5"]
 }
@@ -70,7 +64,7 @@ test "a firing earns nothing if it's left with vapor in the air, or with salt to
   set_time_limit(120s)
   (throws, pause) = each((3, 1s), (2, 8s))
   tab = open_game()
-  for time in [2.5s, 0.5s, 4s][..throws] { throw_after(tab, time) }
+  throw_unevenly(tab, scoops: throws)
   wait(pause)
   tab.press("r")
   wait(10s)
@@ -80,8 +74,7 @@ test "a firing earns nothing if it's left with vapor in the air, or with salt to
 test "a score outlasts the save of a tab that hadn't yet seen it" {
   set_time_limit(120s)
   tab = open_game()
-  throw_unevenly(tab)
-  wait(8s)
+  fire_unevenly(tab)
   tab.store(:local, "records", `{"best":[[2,8]]}`)
   tab.reload()
   expect best_shown(tab) == "Best 81"
@@ -90,8 +83,7 @@ test "a score outlasts the save of a tab that hadn't yet seen it" {
 test "a damaged score takes no other with it" {
   set_time_limit(120s)
   tab = open_game()
-  throw_unevenly(tab)
-  wait(8s)
+  fire_unevenly(tab)
   tab.store(:local, "records", `{"best":[[1,81],[2,101]]}`)
   tab.reload()
   expect best_shown(tab) == "Best 81"
@@ -101,12 +93,6 @@ fn all_saved(tab: BrowserTab) -> List<(TabStorageArea, Text, Text?)> {
   [TabStorageArea.local, :unsent].flat_map(area => {
     tab.stored_keys(area).map(key => (area, copy key, tab.stored(area, key)))
   })
-}
-
-// At the start of a firing, this earns 21 in kiln 1 and 28 in kiln 2.
-fn fire_at_once(tab: BrowserTab) {
-  for _ in 0..3 { tab.click("Throw salt") }
-  wait(8s)
 }
 
 fn first_two_bests(tab: BrowserTab) -> List<Text> {
@@ -121,12 +107,7 @@ test "in whatever order the saves of tabs that can't see one another land, each 
   set_time_limit(5m)
   saves = [("/", true), ("/", false), ("/?kiln=2", false)].map(((address, is_careful)) => {
     alone = open_game(address, browser: "{address} {is_careful}")
-    if is_careful {
-      throw_unevenly(alone)
-      wait(8s)
-    } else {
-      fire_at_once(alone)
-    }
+    if is_careful { fire_unevenly(alone) } else { fire_at_once(alone) }
 
     texts = all_saved(alone)
     alone.close()

@@ -1,12 +1,4 @@
-// The pots of kiln 1.
-const homes: List<Disc> = [
-  Disc { center: Point { x: 1507, y: -2419 }, radius: 688 },
-  Disc { center: Point { x: -1539, y: -2225 }, radius: 667 },
-  Disc { center: Point { x: 441, y: 999 }, radius: 599 },
-  Disc { center: Point { x: -2070, y: 3134 }, radius: 681 },
-]
-
-fn own() -> Setting { Setting(homes) }
+import ./first_kiln { own }
 
 // How far right and forward each pot is, and its turn.
 fn offsets(text: Str) -> List<(Int, Int, Int)>? {

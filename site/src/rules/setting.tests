@@ -1,24 +1,13 @@
 import ./coat
+import ./first_kiln { homes, own }
 import ./geometry { Coordinate }
-import ./kiln { Kiln }
 import ./vapor { Wisp, WispNumber }
 import ./vector
-
-const homes: List<Disc> = [
-  Disc { center: Point { x: 1507, y: -2419 }, radius: 688 },
-  Disc { center: Point { x: -1539, y: -2225 }, radius: 667 },
-  Disc { center: Point { x: 441, y: 999 }, radius: 599 },
-  Disc { center: Point { x: -2070, y: 3134 }, radius: 681 },
-]
-
-expect homes == Kiln(1).pots.map(pot => pot.disc)
 
 const gourd = 0
 const jar = 1
 const urn = 2
 const bottle = 3
-
-fn own() -> Setting { Setting(homes) }
 
 // Carries a pot from where it stands, and puts it down. Negative numbers go left, and back.
 fn carry(edit setting: Setting, index: Int, right: Int, front: Int) -> Refusal? {

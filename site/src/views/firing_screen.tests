@@ -1,6 +1,9 @@
 import test_tabs { BrowserTab, css, wait }
 
-import ../helpers { open_game, open_on, remark, scoops_left, spot, wait_for_kiln }
+import ../helpers {
+  Pointer, fire_at_once, open_game, remark, scoops_left, scroll_down, scroll_top, spot,
+  wait_for_kiln,
+}
 
 with test_tabs
 
@@ -50,13 +53,13 @@ fn kiln_width(width: F64, height: F64) -> F64 {
 // A touch screen has larger controls, and the last kiln has the longest name.
 test "they're in view on a screen of any shape, from a phone's up, and the kiln keeps its size" {
   set_time_limit(5m)
-  tab = open_on(each("touch", "mouse"), "/?kiln=999999")
+  tab = open_game("/?kiln=999999", pointer: each(Pointer.all))
   expect_in_view_on_every_screen(tab, essentials)
 }
 
 test "so are a commission's controls, before it's lit and after" {
   set_time_limit(5m)
-  tab = open_on(each("touch", "mouse"), "/?kiln=999999&commission=1")
+  tab = open_game("/?kiln=999999&commission=1", pointer: each(Pointer.all))
   tab.press("h")
 
   // This makes the remark about as long as it gets.
@@ -83,7 +86,7 @@ fn expect_in_view_on_every_screen(tab: BrowserTab, selectors: [Text]) {
 
 test "in a window that's nearly square, the chart is big enough to read" {
   set_time_limit(120s)
-  tab = open_on("touch", "/")
+  tab = open_game(pointer: :finger)
   for (width, height) in [(520, 568), (568, 568), (610, 660), (896, 900)] {
     tab.resize(width, height)
     chart = tab.bounding_box(css("svg[role=img]"))
@@ -94,7 +97,7 @@ test "in a window that's nearly square, the chart is big enough to read" {
 test "on a phone, a finger can set a commission without scrolling, and the next one starts afresh" {
   set_time_limit(5m)
   (width, height) = each((320, 568), (740, 360))
-  tab = open_on("touch", "/?kiln=7&commission=1")
+  tab = open_game("/?kiln=7&commission=1", pointer: :finger)
   expect_essentials_in_view(tab, width, height, selectors: setting_essentials)
   tab.tap("Lift the plum vase")
   tab.tap("Turn clockwise")
@@ -106,7 +109,7 @@ test "on a phone, a finger can set a commission without scrolling, and the next 
   tab.finger_move(css(".kiln"), to.0, to.1)
   tab.finger_up()
   expect remark(tab) == "The rust gourd is 2,200 back and 1,000 right."
-  expect tab.bounding_box(css("html")).y == 0.0
+  expect scroll_top(tab) == 0.0
   expect_essentials_in_view(tab, width, height, selectors: setting_essentials)
   tab.tap("Light the kiln")
   expect_essentials_in_view(tab, width, height)
@@ -118,12 +121,6 @@ test "on a phone, a finger can set a commission without scrolling, and the next 
     tab.focus(css("#pot-{pot}"))
     expect remark(tab).ends_with(" is in its own place.")
   }
-}
-
-fn scroll_down(tab: BrowserTab) {
-  tab.scroll_by(css("main"), 0.0, 300.0)
-  wait(500ms)
-  expect tab.bounding_box(css("header")).y < 0.0
 }
 
 test "Back and then Forward, from results that were scrolled down, shows the whole kiln" {
@@ -173,7 +170,7 @@ test "every new firing starts at the top of the page, wherever any kiln was scro
     }
 
     wait(1s)
-    expect (way, scoops_left(tab), tab.bounding_box(css("html")).y) == (way, "3 scoops left", 0.0)
+    expect (way, scoops_left(tab), scroll_top(tab)) == (way, "3 scoops left", 0.0)
   }
 }
 
@@ -181,11 +178,10 @@ test "a reload starts at the top, from results that were scrolled further than a
   set_time_limit(120s)
   tab = open_game()
   tab.resize(320, 568)
-  for _ in 0..3 { tab.click("Throw salt") }
-  wait(8s)
+  fire_at_once(tab)
   scroll_down(tab)
   tab.reload()
   wait(1s)
-  expect scoops_left(tab) == "3 scoops left" and tab.bounding_box(css("html")).y == 0.0
+  expect scoops_left(tab) == "3 scoops left" and scroll_top(tab) == 0.0
   expect tab.bounding_box(css("html")).height < 568.0 + 300.0
 }

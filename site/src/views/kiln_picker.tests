@@ -1,6 +1,8 @@
 import test_tabs { BrowserTab, css, role, wait }
 
-import ../helpers { open_commission, open_game, scoops_left, throw_after, wait_for_kiln }
+import ../helpers {
+  fire_at_once, fire_unevenly, open_commission, open_game, scoops_left, throw_after, wait_for_kiln,
+}
 
 with test_tabs
 
@@ -30,13 +32,11 @@ test "the last kiln has none after it" {
 test "a kiln's best score outlasts a worse firing and a reload" {
   set_time_limit(120s)
   tab = open_game()
-  for time in [2.5s, 0.5s, 4s] { throw_after(tab, time) }
-  wait(8s)
+  fire_unevenly(tab)
   expect kiln_name(tab) == "Kiln 1 Best 81"
 
   tab.click("Fire it again")
-  for _ in 0..3 { tab.click("Throw salt") }
-  wait(8s)
+  fire_at_once(tab)
   tab.click("Next kiln")
   wait_for_kiln(tab)
   expect kiln_name(tab) == "Kiln 2 Not fired yet" and tab.is_focused("Throw salt")
@@ -50,8 +50,7 @@ test "the pots are graded even if the records are damaged and can't be saved" {
   tab = open_game()
   tab.store(:local, "records", "nonsense")
   tab.set_storage_full(true)
-  for _ in 0..3 { tab.click("Throw salt") }
-  wait(8s)
+  fire_at_once(tab)
   expect tab.count(css(".grade")) == 4
 }
 
@@ -141,8 +140,7 @@ test "pressing again while the notice is up neither skips a kiln nor throws in t
   set_time_limit(5m)
   tab = open_game()
   tab.resize(320, 568)
-  for _ in 0..3 { tab.click("Throw salt") }
-  wait(8s)
+  fire_at_once(tab)
   match each("double click", "keys") {
     "double click" => tab.double_click("Next kiln")
     else => {

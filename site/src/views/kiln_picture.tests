@@ -94,6 +94,15 @@ test "a band turns and moves with its pot, until all are put back" {
   expect has_band(tab, urn, 11) and not has_band(tab, urn, 1) and not has_band(tab, moved, 1)
 }
 
+// The colors at 30 points along the dashed ring that marks a pot's own place on the floor.
+fn ring_around(tab: BrowserTab, home: Disc) -> List<TestColor> {
+  List.filled_by(30, strip => {
+    (angle, radius) = (F64(strip * 12).to_radians(), F64(home.radius))
+    (x, y) = (F64(home.center.x), F64(home.center.y + 366))
+    color_over(tab, x + radius * angle.cos(), y + radius * angle.sin())
+  })
+}
+
 test "a carried pot shows whether it would fit, and once it's down the arcs follow it" {
   set_time_limit(120s)
   tab = open_commission()
@@ -113,30 +122,18 @@ test "a carried pot shows whether it would fit, and once it's down the arcs foll
   // The draft goes left, where only a pale, dashed ring is left, and then right.
   wait(2s)
   expect color_beside(tab, bottle, 3, 350).b < 80 and color_beside(tab, moved, 11, 350).b < 80
-  ring = List.filled_by(30, strip => {
-    (angle, radius) = (F64(strip * 12).to_radians(), F64(bottle.radius))
-    color_over(tab, -2070.0 + radius * angle.cos(), 3500.0 + radius * angle.sin())
-  })
-
-  expect 8 <= ring.count(color => color.b > 150) <= 24
+  expect 8 <= ring_around(tab, bottle).count(color => color.b > 150) <= 24
   wait(7s)
   expect color_beside(tab, moved, 11, 350).b > 180
-}
-
-// How much of the dashed ring around a pot's own place shows, of 30 points along it.
-fn marks_around(tab: BrowserTab, home: Disc) -> Int {
-  ring = List.filled_by(30, strip => {
-    (angle, radius) = (F64(strip * 12).to_radians(), F64(home.radius))
-    (x, y) = (F64(home.center.x), F64(home.center.y + 366))
-    color_over(tab, x + radius * angle.cos(), y + radius * angle.sin())
-  })
-
-  ring.count(color => color.r == 0xe9 and color.g == 0xd5 and color.b == 0xbd)
 }
 
 test "a link marks the own places of the pots that it moves, and no others" {
   set_time_limit(120s)
   tab = open_game("/?kiln=1&commission=1&set=1_0_0_29.2_0_-400_0.3_500_0_2")
   wait(250ms)
-  expect Kiln(1).pots.map(pot => marks_around(tab, pot.disc) > 0) == [false, true, true, false]
+  are_marked = Kiln(1).pots.map(pot => {
+    ring_around(tab, pot.disc).any(color => color.r == 0xe9 and color.g == 0xd5 and color.b == 0xbd)
+  })
+
+  expect are_marked == [false, true, true, false]
 }

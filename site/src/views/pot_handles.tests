@@ -1,8 +1,8 @@
 import test_tabs { BrowserTab, css, wait }
 
 import ../helpers {
-  at_home, best_shown, fire, move, open_commission, open_on, remark, scores_shown, scoops_left,
-  setting, spot, tab_to, throw_at, wait_for_clear_air, wait_for_kiln,
+  Pointer, at_home, best_shown, move, open_commission, open_game, remark, scoops_left, scores_shown,
+  scroll_by, scroll_top, setting, spot, tab_to, throw_at, wait_for_clear_air, wait_for_kiln,
 }
 
 with test_tabs
@@ -185,13 +185,6 @@ test "a second finger takes no pot from the first, and an interrupted touch move
   }
 }
 
-fn scroll_top(tab: BrowserTab) -> F64 { 0.0 - tab.bounding_box(css("html")).y }
-
-fn scroll_by(tab: BrowserTab, distance: F64) {
-  tab.scroll_by(css("main"), 0.0, distance)
-  wait(500ms)
-}
-
 // Touches a point of the window, slides sideways and lifts the finger.
 fn slide(tab: BrowserTab, x: F64, y: F64, right: F64 = 0.0) {
   top = scroll_top(tab)
@@ -202,7 +195,7 @@ fn slide(tab: BrowserTab, x: F64, y: F64, right: F64 = 0.0) {
 
 test "a tap that slips on a pot that's partly out of view chooses it, and a drag moves it as usual" {
   set_time_limit(120s)
-  tab = open_on("touch", "/?kiln=7&commission=1")
+  tab = open_game("/?kiln=7&commission=1", pointer: :finger)
   tab.resize(390, 664)
   scroll_by(tab, 1000.0)
   top = scroll_top(tab)
@@ -234,7 +227,7 @@ test "so does a click that slips, and Tab still brings a pot into view" {
 // it.
 test "however the page is scrolled, a pot moves as far as it's dragged, and the page stays put" {
   set_time_limit(5m)
-  way = each("mouse", "finger", "mouse and wheel")
+  (pointer, wheeled) = each((Pointer.mouse, 0.0), (Pointer.finger, 0.0), (Pointer.mouse, 30.0))
   tab = open_commission()
   tab.resize(740, 180)
   urn = tab.bounding_box("Lift the cobalt urn")
@@ -244,23 +237,23 @@ test "however the page is scrolled, a pot moves as far as it's dragged, and the 
   for in_window in [176.0, 100.0, 12.0] {
     scroll_by(tab, y - in_window - scroll_top(tab))
     top = scroll_top(tab)
-    if way == "finger" {
+    if pointer == :finger {
       tab.finger_down(css("html"), x, y)
       tab.finger_move(css("html"), x + 10.0, y - 10.0 + scroll_top(tab) - top)
       tab.finger_up()
     } else {
       tab.point_at(css("html"), x, y)
       tab.pointer_down()
-      if way == "mouse and wheel" { scroll_by(tab, 30.0) }
+      if wheeled > 0.0 { scroll_by(tab, wheeled) }
       tab.point_at(css("html"), x + 10.0, y - 10.0 + scroll_top(tab) - top)
       tab.pointer_up()
     }
 
     expect remark(tab) == "The cobalt urn is 549 back and 439 right."
-    expect scroll_top(tab) == top + if way == "mouse and wheel" { 30.0 } else { 0.0 }
+    expect scroll_top(tab) == top + wheeled
 
     // To the browser, a finger that goes no further than this has also tapped the pot.
-    expect tab.is_focused(if way == "finger" { "Lift the cobalt urn" } else { "Light the kiln" })
+    expect tab.is_focused(if pointer == :finger { "Lift the cobalt urn" } else { "Light the kiln" })
     tab.click("Put all back")
   }
 }

@@ -1,22 +1,13 @@
 import test_tabs { BrowserTab, css, wait }
 
 import ../helpers {
-  open_game, scoops_left, scores_shown, tab_to, throw_after, throw_at, wait_for_clear_air,
-  wait_for_kiln,
+  fire_unevenly, open_game, scoops_left, scores_shown, tab_to, throw_after, throw_at,
+  wait_for_clear_air, wait_for_kiln,
 }
 import ../rules/forecast { Forecast }
 import ../rules/kiln { Kiln }
 
 with test_tabs
-
-// Two scoops go left, where they overload the moss bottle, and one goes up the middle.
-fn fired_unevenly() -> BrowserTab {
-  tab = open_game()
-  for time in [2.5s, 0.5s, 4s] { throw_after(tab, time) }
-
-  wait(8s)
-  tab
-}
 
 // The cobalt urn is glazed on the side that faced the player.
 fn opened_after_one_scoop() -> BrowserTab {
@@ -36,7 +27,8 @@ fn shows_blue(tab: BrowserTab) -> Bool {
 
 test "the kiln opens once the last cloud has gone, and every pot is graded" {
   set_time_limit(120s)
-  tab = fired_unevenly()
+  tab = open_game()
+  fire_unevenly(tab)
   expect tab.texts(css(".pots h3")) == ["Rust gourd", "Amber jar", "Cobalt urn", "Moss bottle"]
   expect tab.texts(css(".grade")) == ["100 Prize pot", "84 Good", "85 Good", "56 Flawed"]
   expect tab.texts(css("h2")) == ["A good firing: {(100 + 84 + 85 + 56) / 4} out of 100"]
@@ -56,7 +48,8 @@ test "the kiln opens once the last cloud has gone, and every pot is graded" {
 
 test "each pot's score adds up from its unrolled bar" {
   set_time_limit(120s)
-  tab = fired_unevenly()
+  tab = open_game()
+  fire_unevenly(tab)
   prices = [
     (".wish-gloss.finish-gloss", 10),
     (".wish-gloss.finish-thin", 5),
@@ -73,7 +66,8 @@ test "each pot's score adds up from its unrolled bar" {
 
 test "a press too many leaves the results up, and firing again starts with bare pots" {
   set_time_limit(120s)
-  tab = fired_unevenly()
+  tab = open_game()
+  fire_unevenly(tab)
   tab.press("space")
   tab.click("Fire it again")
   expect scoops_left(tab) == "3 scoops left" and tab.is_focused("Throw salt")

@@ -1,7 +1,7 @@
 import test_tabs { css, wait }
 
 import ../helpers {
-  best_shown, fire, remark, open_commission, scoops_left, scores_shown, throw_at, wait_for_kiln,
+  best_shown, fire, open_commission, remark, scoops_left, scores_shown, throw_at, wait_for_kiln,
 }
 
 with test_tabs
