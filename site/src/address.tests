@@ -51,7 +51,7 @@ test "a link that can't be used gives the kiln's own setting, and the page says 
   expect fire(tab, [150, 420]) == "Not filled" and scores_shown(tab) == "100 44 85 98"
 }
 
-test "so does one that's empty, breaks a rule of setting or has a huge number" {
+test "a link can't be used if it's empty, breaks a rule of setting or has a huge number" {
   set_time_limit(5m)
   tab = open_link(
     each("", "1_500_0_0.2_0_-400_0.3_500_0_0", "1_0_0_1.3_0_1500_0", "3_{Int.max_value()}_0_0")

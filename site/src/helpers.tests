@@ -1,4 +1,4 @@
-import test_tabs { BrowserTab, css, open_blank_tab, wait }
+import test_tabs { BrowserTab, css, open_blank_tab, role, wait }
 
 pub fn scoops_left(tab: BrowserTab) -> Text { tab.texts(css("#scoops"))[0] }
 
@@ -20,6 +20,8 @@ pub fn open_game(
 pub fn open_commission(number: Int = 1, browser: Str = "tab") -> BrowserTab {
   open_game("/?kiln={number}&commission=1", browser: browser)
 }
+
+pub fn kiln_name(tab: BrowserTab) -> Text { tab.texts(css("#kiln-name"))[0] }
 
 pub fn best_shown(tab: BrowserTab) -> Text { tab.texts(css("#kiln-name small"))[0] }
 
@@ -118,6 +120,10 @@ pub fn scroll_by(tab: BrowserTab, distance: F64) {
 pub fn scroll_down(tab: BrowserTab) {
   scroll_by(tab, 300.0)
   expect tab.bounding_box(css("header")).y < 0.0
+}
+
+pub fn notices(tab: BrowserTab) -> List<Text> {
+  tab.texts(role(:status)).filter(text => text.starts_with("Setting"))
 }
 
 pub fn shows_notice(tab: BrowserTab) -> Bool { tab.count(css(".waiting span")) > 0 }

@@ -2,8 +2,8 @@
 import test_tabs { BrowserTab, css, wait }
 
 import ./helpers {
-  Pointer, best_shown, fire, open_commission, open_game, remark, scoops_left, scores_shown,
-  scroll_by, scroll_top, throw_at, wait_for_clear_air, wait_for_kiln,
+  Pointer, best_shown, fire, fire_at_once, kiln_name, open_commission, open_game, remark,
+  scoops_left, scores_shown, scroll_by, scroll_top, throw_at, wait_for_clear_air, wait_for_kiln,
 }
 
 with test_tabs
@@ -98,7 +98,7 @@ test "at any size, a double click or tap does nothing to what its first half bri
   }
 }
 
-test "nor does it choose or move a pot that comes up as the page goes back to its top" {
+test "a double click or tap neither chooses nor moves a pot that comes up as the page scrolls back" {
   set_time_limit(120s)
   tab = open_game(set_link)
   tab.resize(400, 480)
@@ -112,7 +112,7 @@ test "nor does it choose or move a pot that comes up as the page goes back to it
   expect_untouched(tab)
 }
 
-test "nor does it reach the kiln from the results" {
+test "a double click or tap on Fire it again does nothing to the kiln that it brings up" {
   set_time_limit(5m)
   tab = open_game(set_link)
   tab.resize(740, 360)
@@ -219,7 +219,7 @@ test "no press that's under way as a commission arrives does anything to it, whe
   }
 }
 
-test "nor does a key that's held, wherever the focus was" {
+test "a key that's held as a commission arrives does nothing to it, wherever the focus was" {
   set_time_limit(5m)
   tab = open_with_way_back()
   for (control, key) in [
@@ -286,4 +286,67 @@ test "during the wait for the next kiln, Next kiln is disabled" {
   _ = fire(tab, [0])
   tab.click("Next kiln")
   expect tab.is_disabled("Next kiln")
+}
+
+test "a click that comes during the wait for the next kiln throws none of its salt" {
+  tab = open_game()
+  tab.click("Kiln after")
+  tab.click(css("#kiln"))
+  wait(1s)
+  expect kiln_name(tab) == "Kiln 2 Not fired yet" and scoops_left(tab) == "3 scoops left"
+}
+
+test "however a kiln is reached, every kind of press counts only once it has been shown" {
+  set_time_limit(120s)
+  tab = open_game("/?kiln=3")
+  for arrival in ["Kiln after", "Kiln before", "back", "forward"] {
+    match arrival {
+      "back" => tab.back()
+      "forward" => tab.forward()
+      else => tab.click(arrival)
+    }
+
+    for expected in ["4 scoops left", "0 scoops left"] {
+      tab.press_in("Throw salt", "enter")
+      tab.press("space")
+      tab.click("Throw salt")
+      tab.tap(css("#kiln"))
+      expect scoops_left(tab) == expected
+      wait_for_kiln(tab)
+      expect scoops_left(tab) == expected
+    }
+
+    tab.press("r")
+  }
+}
+
+test "pressing again while the notice is up neither skips a kiln nor throws in the next" {
+  set_time_limit(5m)
+  tab = open_game()
+  tab.resize(320, 568)
+  fire_at_once(tab)
+  match each("double click", "keys") {
+    "double click" => tab.double_click("Next kiln")
+    else => {
+      tab.click("Kiln after")
+      for key in ["space", "enter"] { tab.press(key) }
+    }
+  }
+
+  notice = tab.bounding_box(css("[role=status] *", text: "Setting kiln 2…"))
+  expect notice.y >= 0.0 and notice.y + notice.height <= 568.0
+  wait(1s)
+  expect kiln_name(tab) == "Kiln 2 Not fired yet" and scoops_left(tab) == "3 scoops left"
+  expect tab.is_focused("Throw salt")
+}
+
+test "a press that comes during the wait for the next commission lights neither kiln" {
+  set_time_limit(120s)
+  tab = open_commission()
+  tab.click("Kiln after")
+  tab.click("Light the kiln")
+  tab.press("space")
+  expect tab.is_visible("Light the kiln")
+  wait_for_kiln(tab)
+  expect tab.is_visible("Light the kiln") and kiln_name(tab) == "Kiln 2 Not filled yet, par 2"
 }

@@ -1,7 +1,7 @@
 import test_tabs { BrowserTab, TabStorageArea, css, role, wait }
 
 import ./helpers {
-  best_shown, fire, fire_at_once, fire_unevenly, open_commission, open_game, scoops_left,
+  best_shown, fire, fire_at_once, fire_unevenly, kiln_name, open_commission, open_game, scoops_left,
   throw_after, throw_at, throw_unevenly, wait_for_clear_air, wait_for_kiln,
 }
 
@@ -335,4 +335,29 @@ test "a refused score and a refused fill are both saved at the next firing, thou
   expect best_shown(tab) == "Best 2 scoops, par 2"
   tab.visit("/?kiln=1")
   expect best_shown(tab) == "Best 96"
+}
+
+test "a kiln's best score outlasts a worse firing and a reload" {
+  set_time_limit(120s)
+  tab = open_game()
+  fire_unevenly(tab)
+  expect kiln_name(tab) == "Kiln 1 Best 81"
+
+  tab.click("Fire it again")
+  fire_at_once(tab)
+  tab.click("Next kiln")
+  wait_for_kiln(tab)
+  expect kiln_name(tab) == "Kiln 2 Not fired yet" and tab.is_focused("Throw salt")
+  tab.click("Kiln before")
+  tab.reload()
+  expect kiln_name(tab) == "Kiln 1 Best 81"
+}
+
+test "the pots are graded even if the records are damaged and can't be saved" {
+  set_time_limit(120s)
+  tab = open_game()
+  tab.store(:local, "records", "nonsense")
+  tab.set_storage_full(true)
+  fire_at_once(tab)
+  expect tab.count(css(".grade")) == 4
 }

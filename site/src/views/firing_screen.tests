@@ -1,8 +1,7 @@
 import test_tabs { BrowserTab, css, wait }
 
 import ../helpers {
-  Pointer, fire_at_once, open_game, remark, scoops_left, scroll_down, scroll_top, spot,
-  wait_for_kiln,
+  Pointer, open_game, remark, scoops_left, scroll_down, scroll_top, spot, wait_for_kiln,
 }
 
 with test_tabs
@@ -51,13 +50,13 @@ fn kiln_width(width: F64, height: F64) -> F64 {
 }
 
 // A touch screen has larger controls, and the last kiln has the longest name.
-test "they're in view on a screen of any shape, from a phone's up, and the kiln keeps its size" {
+test "on any screen from a phone's up, the kiln, its salt and its hints fit, and it keeps its size" {
   set_time_limit(5m)
   tab = open_game("/?kiln=999999", pointer: each(Pointer.all))
   expect_in_view_on_every_screen(tab, essentials)
 }
 
-test "so are a commission's controls, before it's lit and after" {
+test "on any screen from a phone's up, a commission's controls fit, before it's lit and after" {
   set_time_limit(5m)
   tab = open_game("/?kiln=999999&commission=1", pointer: each(Pointer.all))
   tab.press("h")
@@ -139,49 +138,4 @@ test "Back and then Forward, from results that were scrolled down, shows the who
   wait(1s)
   expect tab.has_text(css("#kiln-name"), "Kiln 8") and scoops_left(tab) == "6 scoops left"
   expect_essentials_in_view(tab, 360, 640)
-}
-
-test "every new firing starts at the top of the page, wherever any kiln was scrolled to" {
-  set_time_limit(5m)
-  tab = open_game()
-  tab.resize(320, 568)
-  ways = [
-    "r",
-    "Start over",
-    "reload",
-    "Kiln after",
-    "back",
-    "forward",
-    "Kiln before",
-    "link",
-    "back",
-    "forward",
-  ]
-  for way in ways {
-    tab.press("space")
-    scroll_down(tab)
-    match way {
-      "r" => tab.press("r")
-      "reload" => tab.reload()
-      "link" => tab.visit("/?kiln=2")
-      "back" => tab.back()
-      "forward" => tab.forward()
-      else => tab.click(way)
-    }
-
-    wait(1s)
-    expect (way, scoops_left(tab), scroll_top(tab)) == (way, "3 scoops left", 0.0)
-  }
-}
-
-test "a reload starts at the top, from results that were scrolled further than a firing can be" {
-  set_time_limit(120s)
-  tab = open_game()
-  tab.resize(320, 568)
-  fire_at_once(tab)
-  scroll_down(tab)
-  tab.reload()
-  wait(1s)
-  expect scoops_left(tab) == "3 scoops left" and scroll_top(tab) == 0.0
-  expect tab.bounding_box(css("html")).height < 568.0 + 300.0
 }

@@ -208,7 +208,7 @@ test "a tap that slips on a pot that's partly out of view chooses it, and a drag
   expect tab.address() == "/?kiln=7&commission=1&set=7_-614_0_0"
 }
 
-test "so does a click that slips, and Tab still brings a pot into view" {
+test "a click that slips on a half-hidden pot only chooses it, and Tab brings a pot into view" {
   set_time_limit(120s)
   tab = open_commission(7)
   tab.resize(1366, 500)
