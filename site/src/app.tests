@@ -1,7 +1,7 @@
 import sim
 import test_tabs { BrowserTab, css, open_tab, wait }
 
-import ./helpers { open_commission, open_game, scoops_left }
+import ./helpers { open_commission, open_game, scoops_left, scores_shown }
 
 with test_tabs
 
@@ -180,4 +180,22 @@ test "after any kind of press, nothing else that happens spends salt, however la
       wait(1s)
     },
   )
+}
+
+test "the README's first kiln plays as it says" {
+  set_time_limit(120s)
+  tab = open_game("/?kiln=1")
+  wait(1s)
+  tab.press("h")
+  expect scoops_left(tab) == "3 scoops left" and tab.count(css("circle.hint")) == 3
+  tab.press("r")
+  for time in [2.5s, 7s - 2.5s, 13.5s - 7s] {
+    wait(time)
+    tab.press("space")
+  }
+
+  wait(8s)
+  expect tab.texts(css("h2")) == ["A beautiful firing: 96 out of 100"]
+  expect tab.texts(css(".pots h3")) == ["Rust gourd", "Amber jar", "Cobalt urn", "Moss bottle"]
+  expect scores_shown(tab) == "100 89 100 98"
 }
