@@ -1,8 +1,11 @@
 import ./coat
 import ./first_kiln { homes, own }
 import ./geometry { Coordinate }
+import ./kiln { Kiln }
 import ./vapor { Wisp, WispNumber }
 import ./vector
+
+expect homes == Kiln(1).pots.map(pot => pot.disc)
 
 const gourd = 0
 const jar = 1
