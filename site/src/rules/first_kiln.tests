@@ -1,5 +1,4 @@
-// The pots of kiln 1, for the tests of settings and links. Keep tests out of this file: with one
-// here, `stet test` runs several files at once, and their pages load too slowly to pass.
+// The pots of kiln 1, for the tests of settings and links.
 import ./geometry { Disc, Point }
 import ./setting { Setting }
 
