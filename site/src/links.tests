@@ -1,4 +1,4 @@
-// A commission's setting in the address.
+// A commission's setting in the address. These can't be address.tests: see test/file_order.mjs.
 import sim
 import test_tabs { BrowserTab, css, wait }
 
